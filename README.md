@@ -1,0 +1,2 @@
+# turtle
+Turtle paths with exact coordinates, so that closed figures really close.
