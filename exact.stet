@@ -16,12 +16,13 @@ pub type Divisions = Int where 1 <= it <= max_divisions
 // A direction counts divisions, counterclockwise from the x axis.
 pub type Direction = Int where 0 <= it < max_divisions
 
-pub data Term { direction: Direction, steps: Int }
+// Some steps in one direction. Negative steps go backward.
+pub data Move { direction: Direction, steps: Int }
 
 // The sum of some steps from the origin. The terms are in order of direction, and none of them has
 // a redundant direction or zero steps. So two positions on one circle are == exactly when they're
 // the same place.
-pub type Position { pub readonly terms: List<Term> }
+pub type Position { pub readonly terms: List<Move> }
 
 pub Position is Equal
 
@@ -63,7 +64,7 @@ pub fn Circle.unit(self, direction: Direction) -> Position {
   }
 
   directions.sort()
-  Position { terms: directions.map(each => Term { direction: each, steps }) }
+  Position { terms: directions.map(each => Move { direction: each, steps }) }
 }
 
 // Going round a polygon with `prime` sides takes the leading digit of `direction % power`, in base
@@ -78,11 +79,15 @@ fn Circle.other_sides(self, direction: Direction, sides: Divisions) -> List<Dire
   List.filled_by(sides - 1, i => @turned(direction, (i + 1) * (@divisions / sides)))
 }
 
+pub fn Circle.moved(self, start: Position, move: Move) -> Position {
+  start.plus(@unit(move.direction), move.steps)
+}
+
 pub fn Position.origin() -> Position { Position { terms: [] } }
 
 // Adds a multiple of another position. The caller has to keep the steps within an Int.
-pub fn Position.plus(self, other: Position, times: Int) -> Position {
-  var terms = List<Term>(), at = 0
+internal fn Position.plus(self, other: Position, times: Int) -> Position {
+  var terms = List<Move>(), at = 0
   terms.reserve(@terms.size + other.terms.size)
   for added in other.terms {
     while at < @terms.size and @terms[at].direction < added.direction {
@@ -96,7 +101,7 @@ pub fn Position.plus(self, other: Position, times: Int) -> Position {
       at += 1
     }
 
-    if steps != 0 { terms.push(Term { direction: added.direction, steps }) }
+    if steps != 0 { terms.push(Move { direction: added.direction, steps }) }
   }
 
   terms.extend(@terms[at..])

@@ -1,0 +1,50 @@
+const square = Circle.new(4)
+
+fn at(x: Int, y: Int) -> Position {
+  across = square.moved(Position.origin(), Move { direction: 0, steps: x })
+  square.moved(across, Move { direction: 1, steps: y })
+}
+
+fn east(steps: Int) -> Move { Move { direction: 0, steps } }
+
+fn north(steps: Int) -> Move { Move { direction: 1, steps } }
+
+fn outline(drawing: Drawing<Text>) -> List<Text> {
+  drawing.polylines().map(line => {
+    points = line.points.map(point => "{point.x},{point.y}").join(" ")
+    "{line.pen} {points}{if line.is_closed { " closed" } else { "" }}"
+  })
+}
+
+test "a move of no steps draws nothing, and an empty drawing has no bounds" {
+  var drawing = Drawing<Text>.new(square)
+  drawing.add("red", at(3, 3), east(0))
+  expect drawing.polylines().is_empty() and drawing.bounds() is none
+}
+
+test "moves that meet make one polyline, until there's a gap or another pen" {
+  var drawing = Drawing<Text>.new(square)
+  drawing.add("red", at(0, 0), east(2))
+  drawing.add("red", at(2, 0), north(1))
+  drawing.add("blue", at(2, 1), north(1))
+  drawing.add("blue", at(5, 5), east(-1))
+  expect outline(drawing) == ["red 0,0 2,0 2,1", "blue 2,1 2,2", "blue 5,5 4,5"]
+}
+
+test "a polyline is closed only while it ends at its own start" {
+  var drawing = Drawing<Text>.new(square)
+  drawing.add("red", at(1, 1), east(2))
+  drawing.add("red", at(3, 1), east(-2))
+  expect outline(drawing) == ["red 1,1 3,1 1,1 closed"]
+  drawing.add("red", at(1, 1), north(1))
+  expect outline(drawing) == ["red 1,1 3,1 1,1 1,2"]
+}
+
+test "bounds cover what's drawn, which needn't include the origin" {
+  var drawing = Drawing<Text>.new(square)
+  drawing.add("red", at(1, 2), east(3))
+  drawing.add("red", at(2, 7), north(-1))
+  expect drawing.bounds() == Bounds { min: Point { x: 1.0, y: 2.0 }, max: Point { x: 4.0, y: 7.0 } }
+  expect drawing.polylines().map(line => (line.bounds.width(), line.bounds.height()))
+    == [(3.0, 0.0), (0.0, 1.0)]
+}
