@@ -1,0 +1,84 @@
+fn after(divisions: Divisions, commands: [Command<Text>]) -> Turtle<Text> {
+  var turtle = Turtle<Text>.new(divisions, "red")
+  turtle.run(commands)
+  turtle
+}
+
+fn outline(lines: Drawing<Text>) -> List<Text> {
+  lines.polylines().map(line => {
+    "{line.pen} {line.points.map(point => "{point.x},{point.y}").join(" ")}"
+  })
+}
+
+test "left is counterclockwise, and negative numbers go the other way" {
+  turtle =
+    after(360, [:forward(3), :left(90), :forward(2), :right(90), :back(1), :left(-450), :back(-7)])
+  expect outline(turtle.drawing) == ["red 0,0 3,0 3,2 2,2 2,-5"]
+  expect turtle.state.heading == 270 and turtle.point() == Point { x: 2.0, y: -5.0 }
+}
+
+test "a raised pen leaves a gap, even if it's changed" {
+  turtle = after(4, [:forward(1), :pen_up, :pen("blue"), :forward(1), :pen_down, :forward(1)])
+  expect outline(turtle.drawing) == ["red 0,0 1,0", "blue 2,0 3,0"]
+}
+
+test "a line isn't broken by commands that change nothing" {
+  turtle = after(4, [:forward(1), :pen_up, :pen_down, :pen("blue"), :pen("red"), :forward(1)])
+  expect outline(turtle.drawing) == ["red 0,0 1,0 2,0"]
+}
+
+test "a polygon closes with its last side, to the last bit" {
+  sides = each(2, 3, 5, 7, 17, 360, 1001)
+  var turtle = after(sides, [:repeat(sides - 1, [:forward(100), :left(1)])])
+  expect not turtle.is_closed() and not turtle.drawing.polylines()[0].is_closed
+  turtle.run([:forward(100)])
+  [line] = turtle.drawing.polylines() else panic("a polygon is one line")
+  expect turtle.is_closed() and line.is_closed
+  expect line.points.size == sides + 1 and line.points[0] == line.points[sides]
+}
+
+test "a path that misses by less than a float can show isn't closed" {
+  side = 1_311_738_121
+  turtle =
+    after(8, [:left(1), :forward(side), :right(2), :forward(side), :left(1), :back(1_855_077_841)])
+  expect turtle.point().x.abs() < 1e-6 and turtle.point().y == 0.0
+  expect not turtle.is_closed() and not turtle.drawing.polylines()[0].is_closed
+}
+
+test "repeats nest, and may run no times" {
+  turtle = after(4, [:repeat(2, [:repeat(2, [:forward(1)]), :repeat(0, [:back(9)]), :left(1)])])
+  expect outline(turtle.drawing) == ["red 0,0 1,0 2,0 2,1 2,2"]
+}
+
+data Thread { color: Text, width: F64 }
+
+test "a pen can be a record with a float in it" {
+  var turtle = Turtle.new(4, Thread { color: "red", width: 0.5 })
+  turtle.run([:forward(1), :pen(Thread { color: "red", width: 1.5 }), :forward(1)])
+  expect turtle.drawing.polylines().map(line => line.pen.width) == [0.5, 1.5]
+}
+
+test "any Int is a turn" {
+  turn = each(Int.min_value(), Int.max_value())
+  expect after(7, [:left(turn)]).state.heading == turn.floor_mod(7)
+  expect after(7, [:left(turn), :right(turn)]).state.heading == 0
+}
+
+test "a move that goes too far is refused, and what came before it stays" {
+  var turtle = after(4, [:forward(max_travel - 2)])
+  steps = each(2, -2, Int.max_value(), Int.min_value())
+  expect turtle.run([:back(1), :back(steps), :left(1)]) fails :too_far
+  expect turtle.state == after(4, [:forward(max_travel - 3)]).state
+  expect turtle.drawing.polylines()[0].points.size == 3
+  expect turtle.run([:forward(1)]) succeeds
+}
+
+test "repeats that are nested too deeply are refused" {
+  var commands: List<Command<Text>> = [:forward(1)]
+  for _ in 0..max_nesting { commands = [:repeat(1, commands)] }
+  expect after(4, commands).point().x == 1.0
+  expect after(4, [:repeat(1, commands)]) fails :too_deep
+}
+
+expect "{Problem.too_far}"
+  == "the turtle would move more than 1,000,000,000,000,000,000 steps in all"
