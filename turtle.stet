@@ -36,19 +36,23 @@ pub type Command<Pen: Owned> =
   | pen_up
   | pen_down
   | pen(Pen)  // Changes the pen, and leaves it up or down as it was.
+  | save      // Remembers the turtle's state, on top of any that it has saved before.
+  | restore   // Jumps back to the last state that was saved, without drawing, and forgets it.
   | repeat(Size, List<Command<Pen>>)
 
-pub type Problem = too_far | too_deep
+pub type Problem = nothing_saved | too_far | too_deep
 
 Problem is Shown {
   fn text(self) -> Text {
     match self {
+      :nothing_saved => "there is no saved state to restore"
       :too_far => "the turtle would move more than {max_travel.with_commas()} steps in all"
       :too_deep => "repeats are nested more than {max_nesting} deep"
     }
   }
 }
 
+// All that a save remembers.
 pub data State<Pen: Owned> {
   position: Position,
   heading: Direction,  // In divisions, counterclockwise from the x axis.
@@ -61,6 +65,7 @@ type Travel = Int where 0 <= it <= max_travel
 pub type Turtle<Pen: Owned + Copy + Equal> {
   circle: Circle,
   traveled: Travel,
+  saved: List<State<Pen>>,
   pub readonly state: State<Pen>,
   pub readonly drawing: Drawing<Pen>,
 }
@@ -69,7 +74,7 @@ pub type Turtle<Pen: Owned + Copy + Equal> {
 pub fn Turtle.new(divisions: Divisions, take pen: Pen) -> Turtle<Pen> {
   circle = Circle.new(divisions)
   state = State { position: Position.origin(), heading: 0, pen, is_pen_down: true }
-  Turtle { circle, traveled: 0, state, drawing: Drawing<Pen>.new(circle) }
+  Turtle { circle, traveled: 0, saved: [], state, drawing: Drawing<Pen>.new(circle) }
 }
 
 // Carries out the commands in order. If one fails, the turtle stays as it was just before that one.
@@ -94,6 +99,8 @@ fn Turtle.run_nested(edit self, commands: [Command<Pen>], nesting: Int) fails Pr
       :pen_up => @state.is_pen_down = false
       :pen_down => @state.is_pen_down = true
       :pen(pen) => @state.pen = pen
+      :save => @save()
+      :restore => @restore()
       :repeat(times, body) => {
         if nesting >= max_nesting { fail :too_deep }
         for _ in 0..times { @run_nested(body, nesting + 1) }
@@ -112,3 +119,7 @@ fn Turtle.move(edit self, steps: Int, sign: Int) fails Problem {
 }
 
 fn Turtle.turn(edit self, turn: Int) { @state.heading = @circle.turned(@state.heading, turn) }
+
+fn Turtle.save(edit self) { @saved.push(@state) }
+
+fn Turtle.restore(edit self) fails Problem { @state = @saved.pop() else fail :nothing_saved }

@@ -82,3 +82,31 @@ test "repeats that are nested too deeply are refused" {
 
 expect "{Problem.too_far}"
   == "the turtle would move more than 1,000,000,000,000,000,000 steps in all"
+
+test "restoring brings back the position, the heading and the pen, up or down" {
+  lift = each(Command<Text>.pen_up, :pen_down)
+  var turtle = after(7, [:left(2), :forward(3), :left(1), lift, :save])
+  before = turtle.state
+  turtle.run([:forward(5), :right(6), :pen("blue"), each(:pen_up, :pen_down), :restore])
+  expect turtle.state == before
+}
+
+test "branches nest, and nothing is drawn on the way back from one" {
+  twig: List<Command<Text>> = [:save, :pen("green"), :right(1), :forward(1), :restore]
+  branch = [Command<Text>.save, :left(1), :forward(2)] + twig + [:forward(1), :restore]
+  turtle = after(4, [Command<Text>.forward(5)] + branch + [:forward(5)])
+  expect outline(turtle.drawing)
+    == ["red 0,0 5,0 5,2", "green 5,2 6,2", "red 5,2 5,3", "red 5,0 10,0"]
+}
+
+test "a state can be saved in one repeat, and restored in another" {
+  turtle = after(4, [:repeat(3, [:save, :forward(1)]), :repeat(2, [:restore])])
+  expect turtle.point().x == 1.0
+}
+
+test "a state can be restored only once" {
+  var turtle = after(4, [:save, :restore, :forward(1)])
+  before = turtle.state
+  expect turtle.run([:restore]) fails :nothing_saved
+  expect turtle.state == before
+}
