@@ -53,6 +53,11 @@ pub fn Circle.turned(self, direction: Direction, turn: Int) -> Direction {
   (direction + turn.floor_mod(@divisions)) % @divisions
 }
 
+// The fewest times that a turn has to be made to add up to a whole number of full turns.
+pub fn Circle.turns_to_come_round(self, turn: Direction) -> Int {
+  @divisions / Int(@divisions).gcd(turn)
+}
+
 // The position that's one step from the origin. Each of its terms has 1 or -1 steps.
 pub fn Circle.unit(self, direction: Direction) -> Position {
   var directions: List<Direction> = [direction], steps = 1

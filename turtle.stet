@@ -89,6 +89,19 @@ pub fn Turtle.point(self) -> Point {
   projector.point(@state.position)
 }
 
+// The fewest repetitions of a motif that bring back both the position and the heading, or none if
+// it drifts away forever. The turtle doesn't move, and the answer depends only on its divisions. So
+// the motif can't restore a state that it didn't save.
+pub fn Turtle.repetitions_to_close(self, motif: [Command<Pen>]) -> Int? fails Problem {
+  var scout = Turtle<Pen>.new(@circle.divisions, @state.pen)
+  scout.run(motif)
+
+  // A motif that turns is a rotation about some center, so the position comes back when the
+  // heading does. One that doesn't turn is a shift.
+  if scout.state.heading == 0 and not scout.is_closed() { return none }
+  @circle.turns_to_come_round(scout.state.heading)
+}
+
 fn Turtle.run_nested(edit self, commands: [Command<Pen>], nesting: Int) fails Problem {
   for command in commands {
     match command {

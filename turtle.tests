@@ -110,3 +110,47 @@ test "a state can be restored only once" {
   expect turtle.run([:restore]) fails :nothing_saved
   expect turtle.state == before
 }
+
+fn repetitions(divisions: Divisions, motif: List<Command<Text>>) -> Int? {
+  after(divisions, []).repetitions_to_close(motif)
+}
+
+test repetitions {
+  360, [:forward(1), :right(144)]               => 5
+  360, [:forward(1), :left(7)]                  => 360
+  360, [:forward(1), :left(180)]                => 2
+  360, [:left(90)]                              => 4
+  360, []                                       => 1
+  360, [:repeat(4, [:forward(1), :left(90)])]   => 1
+  360, [:save, :forward(1), :left(1), :restore] => 1
+  360, [:save, :forward(1), :left(90)]          => 4
+  360, [:forward(1), :left(90), :forward(1), :right(90)] => none
+  1, [:forward(1), :left(1)]                    => none
+  3, [:forward(1), :left(1), :forward(1), :left(1), :forward(1)] => 3
+}
+
+test "repetitions don't depend on where the turtle is, or on what it has saved" {
+  turtle = after(6, [:forward(2), :left(1), :save])
+  expect turtle.repetitions_to_close([:forward(1), :left(2)]) == 3
+  expect turtle.repetitions_to_close([:forward(1), :back(1)]) == 1
+  expect turtle.repetitions_to_close([:restore]) fails :nothing_saved
+}
+
+type FewDivisions = Int where 1 <= it <= 30
+
+test "a motif first comes back after the repetitions that it's said to need" (
+  divisions: FewDivisions,
+  sides: [(i8, i8)],
+) {
+  motif = sides.flat_map(((steps, turn)) => [Command<Text>.forward(steps), :left(turn)])
+  var turtle = after(divisions, []), first_return: Int? = none
+  for count in 1..=2 * divisions {
+    turtle.run(motif)
+    if turtle.is_closed() and turtle.state.heading == 0 {
+      first_return = count
+      break
+    }
+  }
+
+  expect repetitions(divisions, motif) == first_return
+}
