@@ -90,6 +90,10 @@ pub fn Circle.moved(self, start: Position, move: Move) -> Position {
 
 pub fn Position.origin() -> Position { Position { terms: [] } }
 
+internal fn Position.steps_in(self, direction: Direction) -> Int {
+  @terms.first_where(term => term.direction == direction)?.steps else 0
+}
+
 // Adds a multiple of another position. The caller has to keep the steps within an Int.
 internal fn Position.plus(self, other: Position, times: Int) -> Position {
   var terms = List<Move>(), at = 0
