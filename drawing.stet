@@ -1,7 +1,9 @@
 // The trail that a turtle leaves. It's kept as exact moves, and only rounded on the way out.
 
 import ./exact { Circle, Move, Position }
+import ./ink { Ink }
 import ./plane { Bounds, Point, Projector }
+import ./track { Run }
 
 // An unbroken line in one pen. It has at least two points, and one for the end of each move.
 pub data Polyline<Pen: Owned> {
@@ -46,6 +48,23 @@ pub fn Drawing.bounds(self) -> Bounds? {
   }
 
   total
+}
+
+// The same drawing, less each step that an equal pen had already drawn, in either direction. A move
+// that's partly retraced is cut down to its new parts. What's left keeps its order and direction.
+pub fn Drawing.without_retraces(self) -> Drawing<Pen> {
+  var ink = Ink<Pen>.new(), kept = Drawing<Pen>.new(@circle)
+  for stroke in @strokes {
+    var position = stroke.start
+    for move in stroke.moves {
+      run = Run.of(@circle, position, move)
+      fresh = ink.draw(run.track, stroke.pen, run.span())
+      for (start, part) in run.moves_over(@circle, fresh) { kept.add(stroke.pen, start, part) }
+      position = @circle.moved(position, move)
+    }
+  }
+
+  kept
 }
 
 fn Stroke.polyline<Pen: Owned + Copy>(
