@@ -5,7 +5,7 @@
 // Lists the coefficients of a polynomial, starting with the constant.
 pub type Polynomial = List<Int>
 
-pub type Ring { n: Int, modulus: Polynomial }
+pub type Ring { pub n: Int, modulus: Polynomial }
 
 pub fn Ring.new(n: Int) -> Ring { Ring { n, modulus: cyclotomic(n) } }
 
