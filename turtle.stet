@@ -40,7 +40,7 @@ pub type Command<Pen: Owned> =
   | restore   // Jumps back to the last state that was saved, without drawing, and forgets it.
   | repeat(Size, List<Command<Pen>>)
 
-pub type Problem = nothing_saved | too_far | too_deep
+pub type Problem = nothing_saved | too_far | too_deep | too_many_commands
 
 Problem is Shown {
   fn text(self) -> Text {
@@ -48,6 +48,7 @@ Problem is Shown {
       :nothing_saved => "there is no saved state to restore"
       :too_far => "the turtle would move more than {max_travel.with_commas()} steps in all"
       :too_deep => "repeats are nested more than {max_nesting} deep"
+      :too_many_commands => "there are more commands to carry out than max_commands allows"
     }
   }
 }
@@ -78,7 +79,13 @@ pub fn Turtle.new(divisions: Divisions, take pen: Pen) -> Turtle<Pen> {
 }
 
 // Carries out the commands in order. If one fails, the turtle stays as it was just before that one.
-pub fn Turtle.run(edit self, commands: [Command<Pen>]) fails Problem { @run_nested(commands, 0) }
+//
+// A few nested repeats can run for years, so set `max_commands` if someone else wrote them. A
+// command counts each time that it's reached, and so does each pass of a repeat.
+pub fn Turtle.run(edit self, commands: [Command<Pen>], max_commands: Size? = none) fails Problem {
+  var budget = max_commands
+  @run_nested(commands, 0, edit budget)
+}
 
 // Whether the turtle is exactly where it started, whichever way it faces.
 pub fn Turtle.is_closed(self) -> Bool { @state.position == Position.origin() }
@@ -92,9 +99,10 @@ pub fn Turtle.point(self) -> Point {
 // The fewest repetitions of a motif that bring back both the position and the heading, or none if
 // it drifts away forever. The turtle doesn't move, and the answer depends only on its divisions. So
 // the motif can't restore a state that it didn't save.
-pub fn Turtle.repetitions_to_close(self, motif: [Command<Pen>]) -> Int? fails Problem {
+pub fn Turtle.repetitions_to_close(self, motif: [Command<Pen>], max_commands: Size? = none) -> Int?
+    fails Problem {
   var scout = Turtle<Pen>.new(@circle.divisions, @state.pen)
-  scout.run(motif)
+  scout.run(motif, max_commands)
 
   // A motif that turns is a rotation about some center, so the position comes back when the
   // heading does. One that doesn't turn is a shift.
@@ -102,8 +110,10 @@ pub fn Turtle.repetitions_to_close(self, motif: [Command<Pen>]) -> Int? fails Pr
   @circle.turns_to_come_round(scout.state.heading)
 }
 
-fn Turtle.run_nested(edit self, commands: [Command<Pen>], nesting: Int) fails Problem {
+fn Turtle.run_nested(edit self, commands: [Command<Pen>], nesting: Int, edit budget: Size?)
+    fails Problem {
   for command in commands {
+    spend(edit budget)
     match command {
       :forward(steps) => @move(steps, 1)
       :back(steps) => @move(steps, -1)
@@ -116,10 +126,19 @@ fn Turtle.run_nested(edit self, commands: [Command<Pen>], nesting: Int) fails Pr
       :restore => @restore()
       :repeat(times, body) => {
         if nesting >= max_nesting { fail :too_deep }
-        for _ in 0..times { @run_nested(body, nesting + 1) }
+        for _ in 0..times {
+          spend(edit budget)
+          @run_nested(body, nesting + 1, edit budget)
+        }
       }
     }
   }
+}
+
+fn spend(edit budget: Size?) fails Problem {
+  left = budget else return
+  if left == 0 { fail :too_many_commands }
+  budget = left - 1
 }
 
 fn Turtle.move(edit self, steps: Int, sign: Int) fails Problem {

@@ -80,8 +80,22 @@ test "repeats that are nested too deeply are refused" {
   expect after(4, [:repeat(1, commands)]) fails :too_deep
 }
 
-expect "{Problem.too_far}"
-  == "the turtle would move more than 1,000,000,000,000,000,000 steps in all"
+test "a run stops at max_commands, even in a repeat that does nothing" {
+  var turtle = after(4, [])
+  square: List<Command<Text>> = [:repeat(4, [:forward(1), :left(1)])]
+  expect turtle.run(square, max_commands: 13) succeeds
+  expect turtle.run(square, max_commands: 12) fails :too_many_commands
+  expect turtle.is_closed() and turtle.state.heading == 3
+  endless: List<Command<Text>> = [:repeat(1 << 50, [])]
+  expect turtle.run(endless, max_commands: 1000) fails :too_many_commands
+  expect turtle.repetitions_to_close(endless, max_commands: 1000) fails :too_many_commands
+}
+
+test "a problem names the limit that was reached" {
+  expect "{Problem.too_far}".contains("1,000,000,000,000,000,000 steps")
+  expect "{Problem.too_deep}".contains("128 deep")
+  expect "{Problem.too_many_commands}".contains("max_commands")
+}
 
 test "restoring brings back the position, the heading and the pen, up or down" {
   lift = each(Command<Text>.pen_up, :pen_down)
