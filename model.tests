@@ -158,3 +158,17 @@ test "the turtle draws what the model draws, with and without retraces" (seed: u
     expect_agreement(divisions, random_commands(edit rng, divisions, 2))
   }
 }
+
+test "dashes that are drawn over are filled in as the model fills them" (seed: u32) {
+  var rng = random.new(seed), commands = List<Command<Color>>()
+  divisions = 1 + rng.below(15)
+  commands.extend([:forward(3), :left(rng.below(divisions))])
+  for _ in 0..12 {
+    commands.extend([:save, :pen_up, :forward(rng.below(20)), :pen_down])
+    commands.push(:pen(if rng.below(4) == 0 { :blue } else { :red }))
+    if divisions % 2 == 0 and rng.below(2) == 0 { commands.push(:left(divisions / 2)) }
+    commands.extend([:forward(if rng.below(3) == 0 { rng.below(31) - 15 } else { 1 }), :restore])
+  }
+
+  expect_agreement(divisions, commands)
+}
