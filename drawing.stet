@@ -13,49 +13,52 @@ pub data Polyline<Pen: Owned> {
   is_closed: Bool,  // Whether it ends exactly where it starts. If so, the last point is the first.
 }
 
-// A polyline before it's rounded. A position can be large, so only those at the ends are stored.
-type Stroke<Pen: Owned> { pen: Pen, start: Position, moves: List<Move>, end: Position }
+// A polyline before it's rounded. A position can be large, and the way to a nearby one is usually
+// small. So a stroke stores only the jump to its start, from where the stroke before it ended.
+type Stroke<Pen: Owned> { pen: Pen, jump: Position, moves: List<Move> }
 
-pub type Drawing<Pen: Owned + Copy + Equal> { circle: Circle, strokes: List<Stroke<Pen>> }
+pub type Drawing<Pen: Owned + Copy + Equal> {
+  circle: Circle,
+  strokes: List<Stroke<Pen>>,
+  end: Position,  // Where the last stroke ends, or the origin.
+}
 
-internal fn Drawing.new(circle: Circle) -> Drawing<Pen> { Drawing { circle, strokes: [] } }
+internal fn Drawing.new(circle: Circle) -> Drawing<Pen> {
+  Drawing { circle, strokes: [], end: Position.origin() }
+}
 
 // Draws a move. It continues the last stroke if that ends at `start` and has the same pen.
 internal fn Drawing.add(edit self, pen: Pen, start: Position, move: Move) {
   if move.steps == 0 { return }
-  end = @circle.moved(start, move)
-  if edit @strokes.last() is some(last) and last.end == start and last.pen == pen {
+  if start == @end and edit @strokes.last() is some(last) and last.pen == pen {
     last.moves.push(move)
-    last.end = end
   } else {
-    @strokes.push(Stroke { pen, start, moves: [move], end })
+    @strokes.push(Stroke { pen, jump: start.minus(@end), moves: [move] })
   }
+
+  @end = @circle.moved(start, move)
 }
 
 // Returns the lines in the order that they were drawn.
 pub fn Drawing.polylines(self) -> List<Polyline<Pen>> {
-  var projector = Projector.new(@circle.divisions)
-  @strokes.map(stroke => stroke.polyline(@circle, edit projector))
+  var projector = Projector.new(@circle.divisions), position = Position.origin()
+  @strokes.map(stroke => stroke.polyline(@circle, edit position, edit projector))
 }
 
 // The smallest rectangle that holds all the lines, or none if nothing is drawn. It doesn't allow
 // for the width of a pen.
 pub fn Drawing.bounds(self) -> Bounds? {
-  var projector = Projector.new(@circle.divisions), total: Bounds? = none
-  for stroke in @strokes {
-    bounds = plane.bounds_of(stroke.points(@circle, edit projector))
-    total = (total else bounds).union(bounds)
-  }
-
+  var total: Bounds? = none
+  for line in @polylines() { total = (total else line.bounds).union(line.bounds) }
   total
 }
 
 // The same drawing, less each step that an equal pen had already drawn, in either direction. A move
 // that's partly retraced is cut down to its new parts. What's left keeps its order and direction.
 pub fn Drawing.without_retraces(self) -> Drawing<Pen> {
-  var ink = Ink<Pen>.new(), kept = Drawing<Pen>.new(@circle)
+  var ink = Ink<Pen>.new(), kept = Drawing<Pen>.new(@circle), position = Position.origin()
   for stroke in @strokes {
-    var position = stroke.start
+    position = position.plus(stroke.jump, 1)
     for move in stroke.moves {
       run = Run.of(@circle, position, move)
       fresh = ink.draw(run.track, stroke.pen, run.span())
@@ -67,22 +70,21 @@ pub fn Drawing.without_retraces(self) -> Drawing<Pen> {
   kept
 }
 
+// Takes `position` from the end of the stroke before this one to the end of this one.
 fn Stroke.polyline<Pen: Owned + Copy>(
   self,
   circle: Circle,
+  edit position: Position,
   edit projector: Projector,
 ) -> Polyline<Pen> {
-  points = @points(circle, edit projector)
-  bounds = plane.bounds_of(points)
-  Polyline { pen: @pen, points, bounds, is_closed: @end == @start }
-}
-
-fn Stroke.points(self, circle: Circle, edit projector: Projector) -> List<Point> {
-  var position = @start, points: List<Point> = [projector.point(@start)]
+  start = position.plus(@jump, 1)
+  position = start
+  var points: List<Point> = [projector.point(start)]
   for move in @moves {
     position = circle.moved(position, move)
     points.push(projector.point(position))
   }
 
-  points
+  bounds = plane.bounds_of(points)
+  Polyline { pen: @pen, points, bounds, is_closed: position == start }
 }

@@ -116,3 +116,10 @@ internal fn Position.plus(self, other: Position, times: Int) -> Position {
   terms.extend(@terms[at..])
   Position { terms }
 }
+
+// The way from another position to this one, with no spare memory, since it's made to be stored.
+internal fn Position.minus(self, other: Position) -> Position {
+  var difference = @plus(other, -1)
+  difference.terms.shrink_to_fit()
+  difference
+}
