@@ -1,5 +1,6 @@
 // Sorts moves by the straight line that they lie on, so that overlaps can be found exactly.
 
+import leb128
 import ./coverage { Span }
 import ./exact { Circle, Direction, Move, Position }
 
@@ -7,6 +8,18 @@ import ./exact { Circle, Direction, Move, Position }
 // tracks exactly when they're parallel, and one's start is a whole number of steps along the line
 // from the other's.
 pub data Track { anchor: Position, axis: Direction }
+
+// Stands for the track in a few bytes for each term. Different tracks have different keys.
+pub fn Track.key(self) -> List<u8> {
+  var key = List<u8>()
+  leb128.put_zigzag(edit key, @axis)
+  for term in @anchor.terms {
+    leb128.put_zigzag(edit key, term.direction)
+    leb128.put_zigzag(edit key, term.steps)
+  }
+
+  key
+}
 
 // A move, as the numbers on its track that it goes from and to.
 pub data Run { track: Track, from: Int, to: Int } where from != to

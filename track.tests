@@ -38,3 +38,11 @@ test "the parts of a backward run come out backward" {
     (place(circle, [(0, 2), (1, 1)]), Move { direction: 0, steps: -2 }),
   ]
 }
+
+test "a track can be read back from its key, so no two share one" (track: Track) {
+  key = track.key()
+  var numbers = List<Int>(), at = 0
+  while leb128.read(key, edit at) is some(number) { numbers.push(leb128.from_zigzag(number)) }
+  expect numbers
+    == [Int(track.axis)] + track.anchor.terms.flat_map(term => [Int(term.direction), term.steps])
+}
