@@ -6,6 +6,8 @@
 // *redundant*, and a step along it is counted as a step back along each of the others. The
 // directions that remain are independent, and so a position can be written in only one way.
 
+import ./rulers { is_ruler, measure, other_sides_cancel, reading, readings }
+
 // A position may need almost one number for each direction, so memory sets a limit. This one has
 // room for seconds of arc.
 pub const max_divisions = 1 << 21
@@ -30,10 +32,15 @@ pub Position is Equal
 type Factor { prime: Divisions, power: Divisions }
 
 pub type Circle { pub readonly divisions: Divisions, factors: List<Factor> }
+  claim every factor in @factors { factor.prime >= 2 and @divisions % factor.prime == 0 }
 
 pub fn Circle.new(divisions: Divisions) -> Circle {
+  claim result.divisions == divisions
+
   var factors = List<Factor>(), rest: Int = divisions, candidate = 2
   while rest > 1 {
+    invariant rest >= 1 and divisions % rest == 0 and candidate >= 2
+
     prime = if candidate * candidate > rest { rest } else { candidate }
     var power = 1
     while rest % prime == 0 {
@@ -50,6 +57,8 @@ pub fn Circle.new(divisions: Divisions) -> Circle {
 
 // Turns counterclockwise by any number of divisions.
 pub fn Circle.turned(self, direction: Direction, turn: Int) -> Direction {
+  claim result == (direction + turn).floor_mod(@divisions)
+
   (direction + turn.floor_mod(@divisions)) % @divisions
 }
 
@@ -60,10 +69,20 @@ pub fn Circle.turns_to_come_round(self, turn: Direction) -> Int {
 
 // The position that's one step from the origin. Each of its terms has 1 or -1 steps.
 pub fn Circle.unit(self, direction: Direction) -> Position {
+  claim every ruler: List<Int> {
+    if is_ruler(ruler, @divisions) { measure(ruler, result.terms) == reading(ruler, direction) }
+  }
+
   var directions: List<Direction> = [direction], steps = 1
   for factor in @factors {
+    invariant every ruler: List<Int> {
+      if is_ruler(ruler, @divisions) {
+        steps * readings(ruler, directions) == reading(ruler, direction)
+      }
+    }
+
     if factor.is_redundant(direction) {
-      directions = directions.flat_map(side => @other_sides(side, factor.prime))
+      directions = @ways_round(directions, factor.prime)
       steps = -steps
     }
   }
@@ -79,12 +98,47 @@ fn Factor.is_redundant(self, direction: Direction) -> Bool {
   direction % @power >= @power - @power / @prime
 }
 
+// Replaces each direction by the other sides of its polygon.
+fn Circle.ways_round(self, directions: [Direction], sides: Divisions) -> List<Direction> {
+  proved require sides >= 2 and @divisions % sides == 0
+  claim every ruler: List<Int> {
+    if is_ruler(ruler, @divisions) { readings(ruler, result) == -readings(ruler, directions) }
+  }
+
+  var all = List<Direction>()
+  for done, direction in directions {
+    invariant every ruler: List<Int> {
+      if is_ruler(ruler, @divisions) {
+        readings(ruler, all) == -readings(ruler, directions[..done])
+      }
+    }
+
+    all.append(@other_sides(direction, sides))
+  }
+
+  all
+}
+
 // The directions that make a regular polygon together with this one.
 fn Circle.other_sides(self, direction: Direction, sides: Divisions) -> List<Direction> {
+  proved require sides >= 2 and @divisions % sides == 0
+  claim every ruler: List<Int> {
+    if is_ruler(ruler, @divisions) { readings(ruler, result) == -reading(ruler, direction) }
+  } by {
+    if is_ruler(ruler, @divisions) { other_sides_cancel(ruler, direction, result) }
+  }
+
   List.filled_by(sides - 1, i => @turned(direction, (i + 1) * (@divisions / sides)))
 }
 
 pub fn Circle.moved(self, start: Position, move: Move) -> Position {
+  claim every ruler: List<Int> {
+    if is_ruler(ruler, @divisions) {
+      measure(ruler, result.terms)
+        == measure(ruler, start.terms) + move.steps * reading(ruler, move.direction)
+    }
+  }
+
   start.plus(@unit(move.direction), move.steps)
 }
 
@@ -96,10 +150,24 @@ internal fn Position.steps_in(self, direction: Direction) -> Int {
 
 // Adds a multiple of another position. The caller has to keep the steps within an Int.
 internal fn Position.plus(self, other: Position, times: Int) -> Position {
+  claim every ruler: List<Int> {
+    measure(ruler, result.terms) == measure(ruler, @terms) + times * measure(ruler, other.terms)
+  }
+
   var terms = List<Move>(), at = 0
   terms.reserve(@terms.size + other.terms.size)
-  for added in other.terms {
+  for done, added in other.terms {
+    invariant at <= @terms.size and every ruler: List<Int> {
+      measure(ruler, terms)
+        == measure(ruler, @terms[..at]) + times * measure(ruler, other.terms[..done])
+    }
+
     while at < @terms.size and @terms[at].direction < added.direction {
+      invariant at <= @terms.size and every ruler: List<Int> {
+        measure(ruler, terms)
+          == measure(ruler, @terms[..at]) + times * measure(ruler, other.terms[..done])
+      }
+
       terms.push(@terms[at])
       at += 1
     }

@@ -41,8 +41,8 @@ fn bark(levels: Int) -> Ink {
   }
 }
 
-fn grow(edit artist: Turtle<Ink>, length: Int, levels: Int) fails turtle.Problem {
-  claim terminates
+fn grow(edit artist: Turtle<Ink>, length: Int, levels: Int) fails turtle.Problem | TooDeep {
+  max_depth 16
 
   artist.run([:pen(bark(levels)), :forward(length)])
   if levels <= 0 { return }
