@@ -3,6 +3,7 @@
 import ./exact { Circle, Move, Position }
 import ./ink { Ink }
 import ./plane { Bounds, Point, Projector }
+import ./rulers { is_ruler, measure, truly_closes }
 import ./track { Run }
 
 // An unbroken line in one pen. It has at least two points, and one for the end of each move.
@@ -41,8 +42,18 @@ internal fn Drawing.add(edit self, pen: Pen, start: Position, move: Move) {
 
 // Returns the lines in the order that they were drawn.
 pub fn Drawing.polylines(self) -> List<Polyline<Pen>> {
+  claim result.size == @strokes.size
+  claim every at in 0..result.size {
+    if result[at].is_closed { truly_closes(@strokes[at].moves, @circle.divisions) }
+  }
+
   var projector = Projector.new(@circle.divisions), position = Position.origin()
-  @strokes.map(stroke => stroke.polyline(@circle, edit position, edit projector))
+  var lines = List<Polyline<Pen>>()
+  for stroke in @strokes {
+    lines.push(stroke.polyline(@circle, edit position, edit projector))
+  }
+
+  lines
 }
 
 // The smallest rectangle that holds all the lines, or none if nothing is drawn. It doesn't allow
@@ -77,10 +88,19 @@ fn Stroke.polyline<Pen: Owned + Copy>(
   edit position: Position,
   edit projector: Projector,
 ) -> Polyline<Pen> {
+  claim if result.is_closed { truly_closes(@moves, circle.divisions) }
+
   start = position.plus(@jump, 1)
   position = start
   var points: List<Point> = [projector.point(start)]
-  for move in @moves {
+  for done, move in @moves {
+    invariant every ruler: List<Int> {
+      if is_ruler(ruler, circle.divisions) {
+        measure(ruler, position.terms)
+          == measure(ruler, start.terms) + measure(ruler, @moves[..done])
+      }
+    }
+
     position = circle.moved(position, move)
     points.push(projector.point(position))
   }

@@ -31,6 +31,12 @@ pub spec fn measure(ruler: [Int], moves: [Move]) -> Int {
   moves.sum(move => move.steps * reading(ruler, move.direction))
 }
 
+pub spec fn truly_closes(moves: [Move], divisions: Int) -> Bool {
+  every ruler: List<Int> {
+    if is_ruler(ruler, divisions) { measure(ruler, moves) == 0 }
+  }
+}
+
 // The other sides of a regular polygon add up to a step back along the first.
 pub proof fn other_sides_cancel(ruler: [Int], first: Int, others: [Direction]) {
   spec sides = others.size + 1

@@ -8,7 +8,9 @@ pub module
 
 import ./drawing
 import ./exact { Circle }
+import ./meaning { Walker, walker_of }
 import ./plane
+import ./rulers { is_ruler }
 
 pub type Divisions = exact.Divisions
 pub type Direction = exact.Direction
@@ -83,12 +85,23 @@ pub fn Turtle.new(divisions: Divisions, take pen: Pen) -> Turtle<Pen> {
 // A few nested repeats can run for years, so set `max_commands` if someone else wrote them. A
 // command counts each time that it's reached, and so does each pass of a repeat.
 pub fn Turtle.run(edit self, commands: [Command<Pen>], max_commands: Size? = none) fails Problem {
+  claim @circle == old @circle
+  claim every ruler: List<Int> {
+    if succeeds and is_ruler(ruler, @circle.divisions) {
+      @walker(ruler) == (old self).walker(ruler).after(ruler, commands)
+    }
+  }
+
   var budget = max_commands
   @run_nested(commands, 0, edit budget)
 }
 
 // Whether the turtle is exactly where it started, whichever way it faces.
-pub fn Turtle.is_closed(self) -> Bool { @state.position == Position.origin() }
+pub fn Turtle.is_closed(self) -> Bool {
+  claim result == @state.position.terms.is_empty()
+
+  @state.position == Position.origin()
+}
 
 // Where the turtle is, rounded as the points of a polyline are.
 pub fn Turtle.point(self) -> Point {
@@ -112,24 +125,54 @@ pub fn Turtle.repetitions_to_close(self, motif: [Command<Pen>], max_commands: Si
 
 fn Turtle.run_nested(edit self, commands: [Command<Pen>], nesting: Int, edit budget: Size?)
     fails Problem {
-  for command in commands {
+  claim @circle == old @circle
+  claim every ruler: List<Int> {
+    if succeeds and is_ruler(ruler, @circle.divisions) {
+      @walker(ruler) == (old self).walker(ruler).after(ruler, commands)
+    }
+  }
+
+  for done, command in commands {
+    invariant @circle == old @circle and every ruler: List<Int> {
+      if is_ruler(ruler, @circle.divisions) {
+        @walker(ruler) == (old self).walker(ruler).after(ruler, commands[..done])
+      }
+    }
+
     spend(edit budget)
-    match command {
-      :forward(steps) => @move(steps, 1)
-      :back(steps) => @move(steps, -1)
-      :left(turn) => @turn(turn)
-      :right(turn) => @turn(-(turn % @circle.divisions))  // The lowest Int can't be negated.
-      :pen_up => @state.is_pen_down = false
-      :pen_down => @state.is_pen_down = true
-      :pen(pen) => @state.pen = pen
-      :save => @save()
-      :restore => @restore()
-      :repeat(times, body) => {
-        if nesting >= max_nesting { fail :too_deep }
-        for _ in 0..times {
-          spend(edit budget)
-          @run_nested(body, nesting + 1, edit budget)
+    @obey(command, nesting, edit budget)
+  }
+}
+
+fn Turtle.obey(edit self, command: Command<Pen>, nesting: Int, edit budget: Size?) fails Problem {
+  claim @circle == old @circle
+  claim every ruler: List<Int> {
+    if succeeds and is_ruler(ruler, @circle.divisions) {
+      @walker(ruler) == (old self).walker(ruler).obeying(ruler, command)
+    }
+  }
+
+  match command {
+    :forward(steps) => @move(steps, 1)
+    :back(steps) => @move(steps, -1)
+    :left(turn) => @turn(turn)
+    :right(turn) => @turn(-(turn % @circle.divisions))  // The lowest Int can't be negated.
+    :pen_up => @state.is_pen_down = false
+    :pen_down => @state.is_pen_down = true
+    :pen(pen) => @state.pen = pen
+    :save => @save()
+    :restore => @restore()
+    :repeat(times, body) => {
+      if nesting >= max_nesting { fail :too_deep }
+      for done in 0..times {
+        invariant @circle == old @circle and every ruler: List<Int> {
+          if is_ruler(ruler, @circle.divisions) {
+            @walker(ruler) == (old self).walker(ruler).repeating(ruler, body, done)
+          }
         }
+
+        spend(edit budget)
+        @run_nested(body, nesting + 1, edit budget)
       }
     }
   }
@@ -155,3 +198,5 @@ fn Turtle.turn(edit self, turn: Int) { @state.heading = @circle.turned(@state.he
 fn Turtle.save(edit self) { @saved.push(@state) }
 
 fn Turtle.restore(edit self) fails Problem { @state = @saved.pop() else fail :nothing_saved }
+
+spec fn Turtle.walker(self, ruler: [Int]) -> Walker { walker_of(ruler, @state, @saved) }
