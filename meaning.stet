@@ -54,3 +54,23 @@ pub spec fn Walker.repeating<Pen: Owned>(
 ) -> Walker {
   if times <= 0 { self } else { @repeating(ruler, body, times - 1).after(ruler, body) }
 }
+
+// How many saves the commands leave unrestored. It's none if they'd restore a state that they
+// didn't save, or if the body of a repeat isn't balanced.
+pub spec fn open_saves<Pen: Owned>(commands: [Command<Pen>]) -> Int? {
+  claim if result is some(open) { open >= 0 }
+
+  last = commands.last() else return 0
+  open = try open_saves(commands[..commands.size - 1])
+  match last {
+    :save => open + 1
+    :restore => if open > 0 { open - 1 } else { none }
+    :repeat(_, body) => if open_saves(body) == 0 { open } else { none }
+    else => open
+  }
+}
+
+// Whether a stack has this many more states on it, and the ones below them are untouched.
+pub spec fn grew_by<Pen: Owned>(before: [State<Pen>], after: [State<Pen>], count: Int) -> Bool {
+  count >= 0 and after.size == before.size + count and identical(after[..before.size], before)
+}

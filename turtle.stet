@@ -8,7 +8,7 @@ pub module
 
 import ./drawing
 import ./exact { Circle }
-import ./meaning { Walker, walker_of }
+import ./meaning { Walker, grew_by, open_saves, walker_of }
 import ./plane
 import ./rulers { is_ruler }
 
@@ -86,6 +86,9 @@ pub fn Turtle.new(divisions: Divisions, take pen: Pen) -> Turtle<Pen> {
 // command counts each time that it's reached, and so does each pass of a repeat.
 pub fn Turtle.run(edit self, commands: [Command<Pen>], max_commands: Size? = none) fails Problem {
   claim @circle == old @circle
+  claim if succeeds and open_saves(commands) is some(open) { grew_by(old @saved, @saved, open) }
+  claim if succeeds and commands is [:save] { @has_saved(old self) }
+  claim if succeeds and commands is [:restore] { @has_restored(old self) }
   claim every ruler: List<Int> {
     if succeeds and is_ruler(ruler, @circle.divisions) {
       @walker(ruler) == (old self).walker(ruler).after(ruler, commands)
@@ -126,6 +129,9 @@ pub fn Turtle.repetitions_to_close(self, motif: [Command<Pen>], max_commands: Si
 fn Turtle.run_nested(edit self, commands: [Command<Pen>], nesting: Int, edit budget: Size?)
     fails Problem {
   claim @circle == old @circle
+  claim if succeeds and open_saves(commands) is some(open) { grew_by(old @saved, @saved, open) }
+  claim if succeeds and commands is [:save] { @has_saved(old self) }
+  claim if succeeds and commands is [:restore] { @has_restored(old self) }
   claim every ruler: List<Int> {
     if succeeds and is_ruler(ruler, @circle.divisions) {
       @walker(ruler) == (old self).walker(ruler).after(ruler, commands)
@@ -133,6 +139,10 @@ fn Turtle.run_nested(edit self, commands: [Command<Pen>], nesting: Int, edit bud
   }
 
   for done, command in commands {
+    invariant if open_saves(commands[..done]) is some(open) { grew_by(old @saved, @saved, open) }
+    invariant if done == 0 { identical(self, old self) }
+    invariant if commands[..done] is [:save] { @has_saved(old self) }
+    invariant if commands[..done] is [:restore] { @has_restored(old self) }
     invariant @circle == old @circle and every ruler: List<Int> {
       if is_ruler(ruler, @circle.divisions) {
         @walker(ruler) == (old self).walker(ruler).after(ruler, commands[..done])
@@ -146,6 +156,15 @@ fn Turtle.run_nested(edit self, commands: [Command<Pen>], nesting: Int, edit bud
 
 fn Turtle.obey(edit self, command: Command<Pen>, nesting: Int, edit budget: Size?) fails Problem {
   claim @circle == old @circle
+  claim if succeeds {
+    match command {
+      :save => @has_saved(old self)
+      :restore => @has_restored(old self)
+      :repeat(_, body) => if open_saves(body) == 0 { identical(@saved, old @saved) }
+      else => identical(@saved, old @saved)
+    }
+  }
+
   claim every ruler: List<Int> {
     if succeeds and is_ruler(ruler, @circle.divisions) {
       @walker(ruler) == (old self).walker(ruler).obeying(ruler, command)
@@ -165,6 +184,7 @@ fn Turtle.obey(edit self, command: Command<Pen>, nesting: Int, edit budget: Size
     :repeat(times, body) => {
       if nesting >= max_nesting { fail :too_deep }
       for done in 0..times {
+        invariant if open_saves(body) == 0 { identical(@saved, old @saved) }
         invariant @circle == old @circle and every ruler: List<Int> {
           if is_ruler(ruler, @circle.divisions) {
             @walker(ruler) == (old self).walker(ruler).repeating(ruler, body, done)
@@ -200,3 +220,11 @@ fn Turtle.save(edit self) { @saved.push(@state) }
 fn Turtle.restore(edit self) fails Problem { @state = @saved.pop() else fail :nothing_saved }
 
 spec fn Turtle.walker(self, ruler: [Int]) -> Walker { walker_of(ruler, @state, @saved) }
+
+spec fn Turtle.has_saved(self, before: Turtle<Pen>) -> Bool {
+  identical(@saved, before.saved + [before.state]) and identical(@state, before.state)
+}
+
+spec fn Turtle.has_restored(self, before: Turtle<Pen>) -> Bool {
+  identical(@saved + [@state], before.saved) and identical(@drawing, before.drawing)
+}
