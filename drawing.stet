@@ -72,7 +72,7 @@ pub fn Drawing.without_retraces(self) -> Drawing<Pen> {
     position = position.plus(stroke.jump, 1)
     for move in stroke.moves {
       run = Run.of(@circle, position, move)
-      fresh = ink.draw(run.track, stroke.pen, run.span())
+      fresh = ink.draw(run.track.key(), stroke.pen, run.span())
       for (start, part) in run.moves_over(@circle, fresh) { kept.add(stroke.pen, start, part) }
       position = @circle.moved(position, move)
     }
