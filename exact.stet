@@ -64,6 +64,11 @@ pub fn Circle.turned(self, direction: Direction, turn: Int) -> Direction {
 
 // The fewest times that a turn has to be made to add up to a whole number of full turns.
 pub fn Circle.turns_to_come_round(self, turn: Direction) -> Int {
+  claim result >= 1 and result * turn % @divisions == 0
+  claim every fewer in 1..result { fewer * turn % @divisions != 0 } by {
+    if fewer * turn % @divisions == 0 { comes_round_no_sooner(@divisions, turn, fewer) }
+  }
+
   @divisions / Int(@divisions).gcd(turn)
 }
 
@@ -190,4 +195,23 @@ internal fn Position.minus(self, other: Position) -> Position {
   var difference = @plus(other, -1)
   difference.terms.shrink_to_fit()
   difference
+}
+
+proof fn comes_round_no_sooner(divisions: Int, turn: Int, times: Int) {
+  require 1 <= times <= divisions <= max_divisions, 0 <= turn <= max_divisions
+  require times * turn % divisions == 0
+  claim times * divisions.gcd(turn) >= divisions
+
+  // `divisions` divides both products, and their greatest common divisor is `times` times a
+  // divisor of both `divisions` and `turn`.
+  spec common = (times * divisions).gcd(times * turn)
+  prove common % divisions == 0
+  prove common % times == 0
+  spec part = common / times
+  prove part >= 1 and common == times * part
+  prove divisions == part * (times * divisions / common)
+  prove turn == part * (times * turn / common)
+  prove divisions % part == 0 and turn % part == 0
+  prove divisions.gcd(turn) % part == 0
+  prove divisions.gcd(turn) >= part
 }

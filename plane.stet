@@ -29,6 +29,9 @@ pub fn Bounds.union(self, other: Bounds) -> Bounds {
 // The smallest rectangle that holds all the points.
 pub fn bounds_of(points: [Point]) -> Bounds {
   require points.size > 0
+  claim if points.all(point => not point.x.is_nan() and not point.y.is_nan()) {
+    every point in points { result.contains(point) }
+  }
 
   var bounds = Bounds { min: points[0], max: points[0] }
   for point in points { bounds = bounds.union(Bounds { min: point, max: point }) }
