@@ -47,7 +47,6 @@ pub fn Coverage.cover(edit self, span: Span) -> List<Span> {
   var fresh = List<Span>(), merged = span, at = span.low
   while first_touching(@spans, span) is some(drawn) {
     decreases @spans.size
-    invariant @spans.is_valid() and are_apart(@spans)
     invariant merged.low <= span.low <= at and merged.high == max(span.high, at)
     invariant every entry in @spans.entries() {
       if entry.key < span.low {

@@ -111,15 +111,7 @@ fn Circle.ways_round(self, directions: [Direction], sides: Divisions) -> List<Di
   }
 
   var all = List<Direction>()
-  for done, direction in directions {
-    invariant every ruler: List<Int> {
-      if is_ruler(ruler, @divisions) {
-        readings(ruler, all) == -readings(ruler, directions[..done])
-      }
-    }
-
-    all.append(@other_sides(direction, sides))
-  }
+  for direction in directions { all.append(@other_sides(direction, sides)) }
 
   all
 }
@@ -205,13 +197,9 @@ proof fn comes_round_no_sooner(divisions: Int, turn: Int, times: Int) {
   // `divisions` divides both products, and their greatest common divisor is `times` times a
   // divisor of both `divisions` and `turn`.
   spec common = (times * divisions).gcd(times * turn)
-  prove common % divisions == 0
-  prove common % times == 0
   spec part = common / times
   prove part >= 1 and common == times * part
-  prove divisions == part * (times * divisions / common)
   prove turn == part * (times * turn / common)
   prove divisions % part == 0 and turn % part == 0
-  prove divisions.gcd(turn) % part == 0
-  prove divisions.gcd(turn) >= part
+  prove divisions.gcd(turn) >= part  // So `times * gcd` is at least `common`.
 }

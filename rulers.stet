@@ -60,8 +60,6 @@ proof fn sides_so_far(ruler: [Int], first: Int, turn: Int, others: [Direction]) 
 
   if others.size > 0 {
     sides_so_far(ruler, first, turn, others[..others.size - 1])
-    prove reading(ruler, others[others.size - 1]) == reading(ruler, first + others.size * turn) by {
-      unfold reading
-    }
+    prove reading(ruler, others[others.size - 1]) == reading(ruler, first + others.size * turn)
   }
 }

@@ -138,17 +138,7 @@ fn Turtle.run_nested(edit self, commands: [Command<Pen>], nesting: Int, edit bud
     }
   }
 
-  for done, command in commands {
-    invariant if open_saves(commands[..done]) is some(open) { grew_by(old @saved, @saved, open) }
-    invariant if done == 0 { identical(self, old self) }
-    invariant if commands[..done] is [:save] { @has_saved(old self) }
-    invariant if commands[..done] is [:restore] { @has_restored(old self) }
-    invariant @circle == old @circle and every ruler: List<Int> {
-      if is_ruler(ruler, @circle.divisions) {
-        @walker(ruler) == (old self).walker(ruler).after(ruler, commands[..done])
-      }
-    }
-
+  for command in commands {
     spend(edit budget)
     @obey(command, nesting, edit budget)
   }
@@ -184,7 +174,6 @@ fn Turtle.obey(edit self, command: Command<Pen>, nesting: Int, edit budget: Size
     :repeat(times, body) => {
       if nesting >= max_nesting { fail :too_deep }
       for done in 0..times {
-        invariant if open_saves(body) == 0 { identical(@saved, old @saved) }
         invariant @circle == old @circle and every ruler: List<Int> {
           if is_ruler(ruler, @circle.divisions) {
             @walker(ruler) == (old self).walker(ruler).repeating(ruler, body, done)
