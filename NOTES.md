@@ -5,6 +5,9 @@
   then in red again, red and blue both stay, but blue ends up on top.
 - **Does "back to its start" include the heading?** Here it does, since only then does the next
   repetition go over the first. A closed triangle without its last turn takes 3 repetitions, not 1.
+- **Is every overlap a retrace?** Only one that repeats whole steps, so `forward(5), back(2)` loses
+  its last two. Two moves on one line that start an irrational distance apart, such as the square
+  root of 2, share no step, and both stay whole.
 
 ## Rules that must always hold
 1. A path is called closed only when it ends exactly where it starts, however small the gap.
@@ -14,3 +17,16 @@
 5. Removing retraced steps never lets one pen stand in for another.
 6. A motif is back at its start after the number of repetitions that I'm told, and no sooner.
 7. Every point of a polyline is inside its bounds.
+
+## Other rules
+- A polyline ends only where the next move that's drawn starts somewhere else or has another pen.
+- Moves in the same direction aren't merged, so each keeps its point, as a stitch needs.
+- A move of no steps draws nothing, not even a dot.
+- A negative move or turn goes the other way.
+- A turtle that hasn't moved is closed, and so is one that a restore has taken back to its start.
+- Saves last from one run to the next, and one that's never restored isn't an error.
+- A motif can't restore a state that it didn't save.
+- When a command fails, what the commands before it did stays done.
+- Moves with the pen up count toward the limit on travel, and a restore doesn't give any back.
+- Removing retraces can split a polyline, and the pieces of a closed one may be open.
+- Exact positions can be compared only between turtles with the same divisions.
