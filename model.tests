@@ -130,21 +130,52 @@ fn random_commands(edit rng: random.Rng, divisions: Int, depth: Int) -> List<Com
   })
 }
 
-fn expect_agreement(divisions: turtle.Divisions, commands: [Command<Color>]) {
-  ring = Ring.new(divisions)
+// On a fine circle, random turns almost never close or retrace. So these are figures that do, each
+// at its own tilt: polygons and stars, some a side short or over, and moves there and back.
+fn random_figures(edit rng: random.Rng, divisions: Int) -> List<Command<Color>> {
+  side_counts = List.filled_by(11, i => i + 2).filter(sides => divisions % sides == 0)
+  var commands = List<Command<Color>>()
+  for _ in 0..8 {
+    sides = side_counts[rng.below(side_counts.size)]
+    turn = divisions / sides * (1 + rng.below(sides - 1))
+    polygon: Command<Color> =
+      :repeat(sides + [0, 0, -1, 2][rng.below(4)], [:forward(1 + rng.below(2)), :right(turn)])
+    if rng.below(2) == 0 { commands.push(:left(rng.below(divisions))) }
+    match rng.below(6) {
+      0..=1 => commands.push(polygon)
+      2 => commands.extend([:save, polygon, :restore, :pen(Color.all[rng.below(2)]), polygon])
+      3 => commands.extend([:forward(2), :left(divisions / 2), :forward(rng.below(5))])
+      4 => commands.extend([:pen_up, :back(rng.below(3)), :pen_down, :forward(3)])
+      else => commands.append(random_commands(edit rng, divisions, 0))
+    }
+  }
+
+  commands
+}
+
+fn Model.new(ring: Ring) -> Model {
   origin = Place { exact: ring.zero(), x: 0.0, y: 0.0 }
-  var model = Model { ring, pose: Pose { place: origin, heading: 0, color: :red, is_down: true } }
-  var real = Turtle<Color>.new(divisions, :red)
-  for command in commands {
-    if model.obey([command]) {
-      real.run([command])
+  Model { ring, pose: Pose { place: origin, heading: 0, color: :red, is_down: true } }
+}
+
+// Gives the commands one to a run, and then to another turtle all in one run.
+fn expect_agreement(ring: Ring, commands: [Command<Color>]) {
+  expect_runs_agree(ring, commands.map(command => List.filled(1, command)))
+  expect_runs_agree(ring, [copy commands])
+}
+
+fn expect_runs_agree(ring: Ring, runs: [List<Command<Color>>]) {
+  var model = Model.new(ring), real = Turtle<Color>.new(ring.n, :red)
+  for commands in runs {
+    if model.obey(commands) {
+      real.run(commands)
     } else {
-      expect real.run([command]) fails :nothing_saved
+      expect real.run(commands) fails :nothing_saved
     }
 
     expect model.pose.place.is_near(real.point())
-    expect real.is_closed() == (model.pose.place.exact == origin.exact)
-    expect real.state.heading == model.pose.heading.floor_mod(divisions)
+    expect real.is_closed() == (model.pose.place.exact == ring.zero())
+    expect real.state.heading == model.pose.heading.floor_mod(ring.n)
     expect real.state.pen == model.pose.color and real.state.is_pen_down == model.pose.is_down
   }
 
@@ -155,8 +186,40 @@ fn expect_agreement(divisions: turtle.Divisions, commands: [Command<Color>]) {
 test "the turtle draws what the model draws, with and without retraces" (seed: u32) {
   var rng = random.new(seed)
   for divisions in [1, 2, 3, 4, 5, 6, 8, 9, 12, 30] {
-    expect_agreement(divisions, random_commands(edit rng, divisions, 2))
+    expect_agreement(Ring.new(divisions), random_commands(edit rng, divisions, 2))
   }
+}
+
+const degrees = Ring.new(360)
+
+test "in degrees, the turtle draws what the model draws" (seed: u32) {
+  var rng = random.new(seed)
+  expect_agreement(degrees, random_figures(edit rng, 360))
+  expect_agreement(degrees, random_commands(edit rng, 360, 2))
+}
+
+// 210 has four prime factors, 256 has only one, and 400 is for gradians.
+const fine_circles: List<Ring> = [72, 100, 105, 210, 256, 400, 720].map(n => Ring.new(n))
+
+test "on other fine circles, the turtle draws what the model draws" (seed: u32) {
+  var rng = random.new(seed)
+  ring = fine_circles[rng.below(fine_circles.size)]
+  expect_agreement(ring, random_figures(edit rng, ring.n))
+}
+
+test "most of the random figures have a retrace, and many have a closed line" {
+  var rng = random.new(1), retraced = 0, closed = 0
+  for _ in 0..20 {
+    var model = Model.new(degrees)
+    _ = model.obey(random_figures(edit rng, 360))
+    kept = first_drawings(model.steps)
+    if kept.size < model.steps.size { retraced += 1 }
+    if unbroken_lines(kept).any(line => line[0].from.exact == line[line.size - 1].to.exact) {
+      closed += 1
+    }
+  }
+
+  expect retraced >= 15 and closed >= 5
 }
 
 test "dashes that are drawn over are filled in as the model fills them" (seed: u32) {
@@ -170,5 +233,13 @@ test "dashes that are drawn over are filled in as the model fills them" (seed: u
     commands.extend([:forward(if rng.below(3) == 0 { rng.below(31) - 15 } else { 1 }), :restore])
   }
 
-  expect_agreement(divisions, commands)
+  expect_agreement(Ring.new(divisions), commands)
+}
+
+test "a square that's retraced backward is found at every tilt in degrees" {
+  for tilt in 0..360 {
+    there: Command<Color> = :repeat(4, [:forward(1), :left(90)])
+    back: Command<Color> = :repeat(4, [:forward(1), :right(90)])
+    expect_runs_agree(degrees, [[:left(tilt), there, :left(90), back]])
+  }
 }
