@@ -4,39 +4,50 @@ import ./rulers { measure, reading }
 import ./turtle { Command, State }
 
 // A turtle as one ruler sees it. Its place is just the total of the moves that led there.
-pub spec data Pose { place: Int, heading: Int }
-pub spec data Walker { pose: Pose, saved: List<Pose> }
+pub spec data Pose<Pen: Owned> { place: Int, heading: Int, pen: Pen, is_pen_down: Bool }
+pub spec data Walker<Pen: Owned> { pose: Pose<Pen>, saved: List<Pose<Pen>> }
 
-pub spec fn pose_of<Pen: Owned>(ruler: [Int], state: State<Pen>) -> Pose {
-  Pose { place: measure(ruler, state.position.terms), heading: state.heading }
+pub spec fn pose_of<Pen: Owned>(ruler: [Int], state: State<Pen>) -> Pose<Pen> {
+  place = measure(ruler, state.position.terms)
+  Pose { place, heading: state.heading, pen: state.pen, is_pen_down: state.is_pen_down }
 }
 
-pub spec fn walker_of<Pen: Owned>(ruler: [Int], state: State<Pen>, saved: [State<Pen>]) -> Walker {
+pub spec fn walker_of<Pen: Owned>(
+  ruler: [Int],
+  state: State<Pen>,
+  saved: [State<Pen>],
+) -> Walker<Pen> {
   Walker { pose: pose_of(ruler, state), saved: saved.map(each => pose_of(ruler, each)) }
 }
 
-pub spec fn Walker.moved(self, ruler: [Int], steps: Int) -> Walker {
+pub spec fn Walker.new(pen: Pen) -> Walker<Pen> {
+  Walker { pose: Pose { place: 0, heading: 0, pen, is_pen_down: true }, saved: [] }
+}
+
+pub spec fn Walker.moved(self, ruler: [Int], steps: Int) -> Walker<Pen> {
   place = @pose.place + steps * reading(ruler, @pose.heading)
   Walker { ..self, pose: Pose { ..@pose, place } }
 }
 
-pub spec fn Walker.turned(self, ruler: [Int], turn: Int) -> Walker {
+pub spec fn Walker.turned(self, ruler: [Int], turn: Int) -> Walker<Pen> {
   heading = (@pose.heading + turn).floor_mod(max(ruler.size, 1))
   Walker { ..self, pose: Pose { ..@pose, heading } }
 }
 
-pub spec fn Walker.after<Pen: Owned>(self, ruler: [Int], commands: [Command<Pen>]) -> Walker {
+pub spec fn Walker.after(self, ruler: [Int], commands: [Command<Pen>]) -> Walker<Pen> {
   last = commands.last() else return self
   @after(ruler, commands[..commands.size - 1]).obeying(ruler, last)
 }
 
-pub spec fn Walker.obeying<Pen: Owned>(self, ruler: [Int], command: Command<Pen>) -> Walker {
+pub spec fn Walker.obeying(self, ruler: [Int], command: Command<Pen>) -> Walker<Pen> {
   match command {
     :forward(steps) => @moved(ruler, steps)
     :back(steps) => @moved(ruler, -steps)
     :left(turn) => @turned(ruler, turn)
     :right(turn) => @turned(ruler, -turn)
-    :pen_up | :pen_down | :pen(_) => self
+    :pen_up => Walker { ..self, pose: Pose { ..@pose, is_pen_down: false } }
+    :pen_down => Walker { ..self, pose: Pose { ..@pose, is_pen_down: true } }
+    :pen(pen) => Walker { ..self, pose: Pose { ..@pose, pen } }
     :save => Walker { ..self, saved: @saved + [@pose] }
     :restore => {
       pose = @saved.last() else return self
@@ -46,12 +57,7 @@ pub spec fn Walker.obeying<Pen: Owned>(self, ruler: [Int], command: Command<Pen>
   }
 }
 
-pub spec fn Walker.repeating<Pen: Owned>(
-  self,
-  ruler: [Int],
-  body: [Command<Pen>],
-  times: Int,
-) -> Walker {
+pub spec fn Walker.repeating(self, ruler: [Int], body: [Command<Pen>], times: Int) -> Walker<Pen> {
   if times <= 0 { self } else { @repeating(ruler, body, times - 1).after(ruler, body) }
 }
 
@@ -73,4 +79,73 @@ pub spec fn open_saves<Pen: Owned>(commands: [Command<Pen>]) -> Int? {
 // Whether a stack has this many more states on it, and the ones below them are untouched.
 pub spec fn grew_by<Pen: Owned>(before: [State<Pen>], after: [State<Pen>], count: Int) -> Bool {
   count >= 0 and after.size == before.size + count and identical(after[..before.size], before)
+}
+
+// A branch changes nothing, wherever it stands. This holds for any walker, so it also holds in each
+// pass of a repeat, however deep.
+pub proof fn branch_is_undone<Pen: Owned>(
+  walker: Walker<Pen>,
+  ruler: [Int],
+  before: [Command<Pen>],
+  branch: [Command<Pen>],
+) {
+  require open_saves(branch) == 0
+
+  spec was = walker.after(ruler, before)
+  spec now = walker.after(ruler, before + [:save] + branch + [:restore])
+  claim identical(now.pose, was.pose) and identical(now.saved, was.saved)
+
+  one_after_another(walker, ruler, before + [:save], branch)
+  earlier_saves_stay(walker.after(ruler, before + [:save]), ruler, branch)
+}
+
+proof fn one_after_another<Pen: Owned>(
+  walker: Walker<Pen>,
+  ruler: [Int],
+  first: [Command<Pen>],
+  second: [Command<Pen>],
+) {
+  claim identical(
+    walker.after(ruler, first + second),
+    walker.after(ruler, first).after(ruler, second),
+  )
+
+  if second.size > 0 {
+    one_after_another(walker, ruler, first, second[..second.size - 1])
+  }
+}
+
+proof fn earlier_saves_stay<Pen: Owned>(
+  walker: Walker<Pen>,
+  ruler: [Int],
+  commands: [Command<Pen>],
+) {
+  spec saved = walker.after(ruler, commands).saved
+  claim if open_saves(commands) is some(open) {
+    saved.size == walker.saved.size + open and identical(saved[..walker.saved.size], walker.saved)
+  }
+
+  if commands.last() is some(last) {
+    earlier = commands[..commands.size - 1]
+    earlier_saves_stay(walker, ruler, earlier)
+    if last is :repeat(times, body) {
+      saves_stay_in_repeat(walker.after(ruler, earlier), ruler, body, times)
+    }
+  }
+}
+
+proof fn saves_stay_in_repeat<Pen: Owned>(
+  walker: Walker<Pen>,
+  ruler: [Int],
+  body: [Command<Pen>],
+  times: Int,
+) {
+  claim if open_saves(body) == 0 {
+    identical(walker.repeating(ruler, body, times).saved, walker.saved)
+  }
+
+  if times > 0 {
+    saves_stay_in_repeat(walker, ruler, body, times - 1)
+    earlier_saves_stay(walker.repeating(ruler, body, times - 1), ruler, body)
+  }
 }

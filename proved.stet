@@ -1,12 +1,12 @@
 // Laws about several calls. This file is only here for its proofs, and users can't import it.
 
-import ./meaning { Pose, Walker, open_saves }
+import ./meaning { Walker, branch_is_undone, open_saves, pose_of }
 import ./rulers { is_ruler }
-import ./turtle { Command, Divisions, Turtle }
+import ./turtle { Command, Divisions, State, Turtle }
 
 // A turtle is called closed only if the moves that led it there add up to nothing.
 pub fn closes(divisions: Divisions, commands: [Command<Text>]) -> Bool {
-  spec start = Walker { pose: Pose { place: 0, heading: 0 }, saved: [] }
+  spec start = Walker<Text>.new("black")
   claim every ruler: List<Int> {
     if succeeds and result and is_ruler(ruler, divisions) {
       start.after(ruler, commands).pose.place == 0
@@ -28,4 +28,26 @@ pub fn branch(edit artist: Turtle<Text>, commands: [Command<Text>]) {
   artist.run([:save])
   artist.run(commands)
   artist.run([:restore])
+}
+
+// The same holds when the save and the restore stand in one list, after other commands.
+pub fn branch_in_a_list(
+  artist: Turtle<Text>,
+  before: [Command<Text>],
+  commands: [Command<Text>],
+) -> (State<Text>, State<Text>) {
+  claim every ruler: List<Int> {
+    if succeeds and open_saves(commands) == 0 and is_ruler(ruler, artist.divisions()) {
+      pose_of(ruler, result.0) == pose_of(ruler, result.1)
+    }
+  } by {
+    if open_saves(commands) == 0 {
+      branch_is_undone(artist.walker(ruler), ruler, before, commands)
+    }
+  }
+
+  var without = copy artist, with_branch = copy artist
+  without.run(before)
+  with_branch.run(before + [:save] + commands + [:restore])
+  (without.state, with_branch.state)
 }

@@ -91,7 +91,7 @@ pub fn Turtle.run(edit self, commands: [Command<Pen>], max_commands: Size? = non
   claim if succeeds and commands is [:restore] { @has_restored(old self) }
   claim every ruler: List<Int> {
     if succeeds and is_ruler(ruler, @circle.divisions) {
-      @walker(ruler) == (old self).walker(ruler).after(ruler, commands)
+      identical(@walker(ruler), (old self).walker(ruler).after(ruler, commands))
     }
   }
 
@@ -134,7 +134,7 @@ fn Turtle.run_nested(edit self, commands: [Command<Pen>], nesting: Int, edit bud
   claim if succeeds and commands is [:restore] { @has_restored(old self) }
   claim every ruler: List<Int> {
     if succeeds and is_ruler(ruler, @circle.divisions) {
-      @walker(ruler) == (old self).walker(ruler).after(ruler, commands)
+      identical(@walker(ruler), (old self).walker(ruler).after(ruler, commands))
     }
   }
 
@@ -157,7 +157,7 @@ fn Turtle.obey(edit self, command: Command<Pen>, nesting: Int, edit budget: Size
 
   claim every ruler: List<Int> {
     if succeeds and is_ruler(ruler, @circle.divisions) {
-      @walker(ruler) == (old self).walker(ruler).obeying(ruler, command)
+      identical(@walker(ruler), (old self).walker(ruler).obeying(ruler, command))
     }
   }
 
@@ -176,7 +176,7 @@ fn Turtle.obey(edit self, command: Command<Pen>, nesting: Int, edit budget: Size
       for done in 0..times {
         invariant @circle == old @circle and every ruler: List<Int> {
           if is_ruler(ruler, @circle.divisions) {
-            @walker(ruler) == (old self).walker(ruler).repeating(ruler, body, done)
+            identical(@walker(ruler), (old self).walker(ruler).repeating(ruler, body, done))
           }
         }
 
@@ -208,7 +208,11 @@ fn Turtle.save(edit self) { @saved.push(@state) }
 
 fn Turtle.restore(edit self) fails Problem { @state = @saved.pop() else fail :nothing_saved }
 
-spec fn Turtle.walker(self, ruler: [Int]) -> Walker { walker_of(ruler, @state, @saved) }
+internal spec fn Turtle.divisions(self) -> Int { @circle.divisions }
+
+internal spec fn Turtle.walker(self, ruler: [Int]) -> Walker<Pen> {
+  walker_of(ruler, @state, @saved)
+}
 
 spec fn Turtle.has_saved(self, before: Turtle<Pen>) -> Bool {
   identical(@saved, before.saved + [before.state]) and identical(@state, before.state)

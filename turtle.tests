@@ -105,6 +105,17 @@ test "restoring brings back the position, the heading and the pen, up or down" {
   expect turtle.state == before
 }
 
+test "restoring works in the middle of a list, at every depth of repeats" {
+  lift = each(Command<Text>.pen_up, :pen_down)
+  start: List<Command<Text>> = [:left(2), :forward(3), lift]
+  detour: List<Command<Text>> = [:forward(5), :right(6), :pen("blue"), each(:pen_up, :pen_down)]
+  var commands = start + [:save] + detour + [:restore, :forward(1)]
+  for _ in 0..=max_nesting {
+    expect after(7, commands).state == after(7, start + [:forward(1)]).state
+    commands = [:repeat(1, commands)]
+  }
+}
+
 test "branches nest, and nothing is drawn on the way back from one" {
   twig: List<Command<Text>> = [:save, :pen("green"), :right(1), :forward(1), :restore]
   branch = [Command<Text>.save, :left(1), :forward(2)] + twig + [:forward(1), :restore]
