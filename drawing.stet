@@ -5,6 +5,7 @@ import ./ink { Ink }
 import ./plane { Bounds, Point, Projector }
 import ./rulers { is_ruler, measure, truly_closes }
 import ./track { Run }
+import ./trail { Segment, is_same_pen, segment_of, segments_of }
 
 // An unbroken line in one pen. It has at least two points, and one for the end of each move.
 pub data Polyline<Pen: Owned> {
@@ -23,6 +24,31 @@ pub type Drawing<Pen: Owned + Copy + Equal> {
   strokes: List<Stroke<Pen>>,
   end: Position,  // Where the last stroke ends, or the origin.
 }
+  claim every ruler: List<Int> {
+    if is_ruler(ruler, @circle.divisions) { measure(ruler, @end.terms) == reach(ruler, @strokes) }
+  }
+
+// Where the last of the strokes ends.
+spec fn reach<Pen: Owned>(ruler: [Int], strokes: [Stroke<Pen>]) -> Int {
+  strokes.sum(stroke => measure(ruler, stroke.jump.terms) + measure(ruler, stroke.moves))
+}
+
+spec fn trail_of<Pen: Owned + Equal>(
+  ruler: [Int],
+  pen: Pen,
+  strokes: [Stroke<Pen>],
+) -> List<Segment> {
+  last = strokes.last() else return []
+  earlier = strokes[..strokes.size - 1]
+  from = reach(ruler, earlier) + measure(ruler, last.jump.terms)
+  trail_of(ruler, pen, earlier) + segments_of(ruler, is_same_pen(last.pen, pen), from, last.moves)
+}
+
+internal spec fn Drawing.trail(self, ruler: [Int], pen: Pen) -> List<Segment> {
+  trail_of(ruler, pen, @strokes)
+}
+
+internal spec fn Drawing.divisions(self) -> Int { @circle.divisions }
 
 internal fn Drawing.new(circle: Circle) -> Drawing<Pen> {
   Drawing { circle, strokes: [], end: Position.origin() }
@@ -30,6 +56,15 @@ internal fn Drawing.new(circle: Circle) -> Drawing<Pen> {
 
 // Draws a move. It continues the last stroke if that ends at `start` and has the same pen.
 internal fn Drawing.add(edit self, pen: Pen, start: Position, move: Move) {
+  claim @circle == old @circle
+  claim if move.steps == 0 { identical(self, old self) }
+  claim every ruler: List<Int>, chosen: Pen {
+    if move.steps != 0 and is_ruler(ruler, @divisions()) {
+      added = segment_of(ruler, is_same_pen(pen, chosen), measure(ruler, start.terms), move)
+      @trail(ruler, chosen) == (old self).trail(ruler, chosen) + [added]
+    }
+  }
+
   if move.steps == 0 { return }
   if start == @end and edit @strokes.last() is some(last) and last.pen == pen {
     last.moves.push(move)

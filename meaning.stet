@@ -1,32 +1,38 @@
 // What a list of commands means, for the proofs. Nothing here is built.
 
 import ./rulers { measure, reading }
+import ./trail { Segment, is_same_pen }
 import ./turtle { Command, State }
 
 // A turtle as one ruler sees it. Its place is just the total of the moves that led there.
 pub spec data Pose<Pen: Owned> { place: Int, heading: Int, pen: Pen, is_pen_down: Bool }
-pub spec data Walker<Pen: Owned> { pose: Pose<Pen>, saved: List<Pose<Pen>> }
+
+pub spec data Walker<Pen: Owned + Equal> {
+  pose: Pose<Pen>,
+  saved: List<Pose<Pen>>,
+  chosen: Pen,  // The pen that the trail marks.
+  trail: List<Segment>,
+}
 
 pub spec fn pose_of<Pen: Owned>(ruler: [Int], state: State<Pen>) -> Pose<Pen> {
   place = measure(ruler, state.position.terms)
   Pose { place, heading: state.heading, pen: state.pen, is_pen_down: state.is_pen_down }
 }
 
-pub spec fn walker_of<Pen: Owned>(
-  ruler: [Int],
-  state: State<Pen>,
-  saved: [State<Pen>],
-) -> Walker<Pen> {
-  Walker { pose: pose_of(ruler, state), saved: saved.map(each => pose_of(ruler, each)) }
-}
-
-pub spec fn Walker.new(pen: Pen) -> Walker<Pen> {
-  Walker { pose: Pose { place: 0, heading: 0, pen, is_pen_down: true }, saved: [] }
+pub spec fn Walker.new(pen: Pen, chosen: Pen) -> Walker<Pen> {
+  Walker {
+    pose: Pose { place: 0, heading: 0, pen, is_pen_down: true },
+    saved: [],
+    chosen,
+    trail: [],
+  }
 }
 
 pub spec fn Walker.moved(self, ruler: [Int], steps: Int) -> Walker<Pen> {
-  place = @pose.place + steps * reading(ruler, @pose.heading)
-  Walker { ..self, pose: Pose { ..@pose, place } }
+  stride = reading(ruler, @pose.heading)
+  drawn = Segment { has_pen: is_same_pen(@pose.pen, @chosen), from: @pose.place, stride, steps }
+  trail = if @pose.is_pen_down and steps != 0 { @trail + [drawn] } else { @trail }
+  Walker { ..self, pose: Pose { ..@pose, place: @pose.place + steps * stride }, trail }
 }
 
 pub spec fn Walker.turned(self, ruler: [Int], turn: Int) -> Walker<Pen> {
@@ -51,7 +57,7 @@ pub spec fn Walker.obeying(self, ruler: [Int], command: Command<Pen>) -> Walker<
     :save => Walker { ..self, saved: @saved + [@pose] }
     :restore => {
       pose = @saved.last() else return self
-      Walker { pose, saved: @saved[..@saved.size - 1] }
+      Walker { ..self, pose, saved: @saved[..@saved.size - 1] }
     }
     :repeat(times, body) => @repeating(ruler, body, times)
   }
@@ -81,9 +87,9 @@ pub spec fn grew_by<Pen: Owned>(before: [State<Pen>], after: [State<Pen>], count
   count >= 0 and after.size == before.size + count and identical(after[..before.size], before)
 }
 
-// A branch changes nothing, wherever it stands. This holds for any walker, so it also holds in each
-// pass of a repeat, however deep.
-pub proof fn branch_is_undone<Pen: Owned>(
+// A branch changes only the trail, wherever it stands. This holds for any walker, so it also holds
+// in each pass of a repeat, however deep.
+pub proof fn branch_is_undone<Pen: Owned + Equal>(
   walker: Walker<Pen>,
   ruler: [Int],
   before: [Command<Pen>],
@@ -99,7 +105,7 @@ pub proof fn branch_is_undone<Pen: Owned>(
   earlier_saves_stay(walker.after(ruler, before + [:save]), ruler, branch)
 }
 
-proof fn one_after_another<Pen: Owned>(
+proof fn one_after_another<Pen: Owned + Equal>(
   walker: Walker<Pen>,
   ruler: [Int],
   first: [Command<Pen>],
@@ -115,7 +121,7 @@ proof fn one_after_another<Pen: Owned>(
   }
 }
 
-proof fn earlier_saves_stay<Pen: Owned>(
+proof fn earlier_saves_stay<Pen: Owned + Equal>(
   walker: Walker<Pen>,
   ruler: [Int],
   commands: [Command<Pen>],
@@ -134,7 +140,7 @@ proof fn earlier_saves_stay<Pen: Owned>(
   }
 }
 
-proof fn saves_stay_in_repeat<Pen: Owned>(
+proof fn saves_stay_in_repeat<Pen: Owned + Equal>(
   walker: Walker<Pen>,
   ruler: [Int],
   body: [Command<Pen>],

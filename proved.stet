@@ -6,7 +6,7 @@ import ./turtle { Command, Divisions, State, Turtle }
 
 // A turtle is called closed only if the moves that led it there add up to nothing.
 pub fn closes(divisions: Divisions, commands: [Command<Text>]) -> Bool {
-  spec start = Walker<Text>.new("black")
+  spec start = Walker<Text>.new("black", "black")
   claim every ruler: List<Int> {
     if succeeds and result and is_ruler(ruler, divisions) {
       start.after(ruler, commands).pose.place == 0
@@ -42,7 +42,7 @@ pub fn branch_in_a_list(
     }
   } by {
     if open_saves(commands) == 0 {
-      branch_is_undone(artist.walker(ruler), ruler, before, commands)
+      branch_is_undone(artist.walker(ruler, artist.state.pen), ruler, before, commands)
     }
   }
 

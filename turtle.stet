@@ -8,7 +8,7 @@ pub module
 
 import ./drawing
 import ./exact { Circle }
-import ./meaning { Walker, grew_by, open_saves, walker_of }
+import ./meaning { Walker, grew_by, open_saves, pose_of }
 import ./plane
 import ./rulers { is_ruler }
 
@@ -72,9 +72,15 @@ pub type Turtle<Pen: Owned + Copy + Equal> {
   pub readonly state: State<Pen>,
   pub readonly drawing: Drawing<Pen>,
 }
+  claim @drawing.divisions() == @circle.divisions
 
 // The turtle starts at the origin and faces along the x axis, with its pen down.
 pub fn Turtle.new(divisions: Divisions, take pen: Pen) -> Turtle<Pen> {
+  claim result.divisions() == divisions
+  claim every ruler: List<Int>, chosen: Pen {
+    identical(result.walker(ruler, chosen), Walker<Pen>.new(pen, chosen))
+  }
+
   circle = Circle.new(divisions)
   state = State { position: Position.origin(), heading: 0, pen, is_pen_down: true }
   Turtle { circle, traveled: 0, saved: [], state, drawing: Drawing<Pen>.new(circle) }
@@ -89,9 +95,9 @@ pub fn Turtle.run(edit self, commands: [Command<Pen>], max_commands: Size? = non
   claim if succeeds and open_saves(commands) is some(open) { grew_by(old @saved, @saved, open) }
   claim if succeeds and commands is [:save] { @has_saved(old self) }
   claim if succeeds and commands is [:restore] { @has_restored(old self) }
-  claim every ruler: List<Int> {
+  claim every ruler: List<Int>, chosen: Pen {
     if succeeds and is_ruler(ruler, @circle.divisions) {
-      identical(@walker(ruler), (old self).walker(ruler).after(ruler, commands))
+      identical(@walker(ruler, chosen), (old self).walker(ruler, chosen).after(ruler, commands))
     }
   }
 
@@ -132,9 +138,9 @@ fn Turtle.run_nested(edit self, commands: [Command<Pen>], nesting: Int, edit bud
   claim if succeeds and open_saves(commands) is some(open) { grew_by(old @saved, @saved, open) }
   claim if succeeds and commands is [:save] { @has_saved(old self) }
   claim if succeeds and commands is [:restore] { @has_restored(old self) }
-  claim every ruler: List<Int> {
+  claim every ruler: List<Int>, chosen: Pen {
     if succeeds and is_ruler(ruler, @circle.divisions) {
-      identical(@walker(ruler), (old self).walker(ruler).after(ruler, commands))
+      identical(@walker(ruler, chosen), (old self).walker(ruler, chosen).after(ruler, commands))
     }
   }
 
@@ -155,9 +161,9 @@ fn Turtle.obey(edit self, command: Command<Pen>, nesting: Int, edit budget: Size
     }
   }
 
-  claim every ruler: List<Int> {
+  claim every ruler: List<Int>, chosen: Pen {
     if succeeds and is_ruler(ruler, @circle.divisions) {
-      identical(@walker(ruler), (old self).walker(ruler).obeying(ruler, command))
+      identical(@walker(ruler, chosen), (old self).walker(ruler, chosen).obeying(ruler, command))
     }
   }
 
@@ -174,9 +180,12 @@ fn Turtle.obey(edit self, command: Command<Pen>, nesting: Int, edit budget: Size
     :repeat(times, body) => {
       if nesting >= max_nesting { fail :too_deep }
       for done in 0..times {
-        invariant @circle == old @circle and every ruler: List<Int> {
+        invariant @circle == old @circle and every ruler: List<Int>, chosen: Pen {
           if is_ruler(ruler, @circle.divisions) {
-            identical(@walker(ruler), (old self).walker(ruler).repeating(ruler, body, done))
+            identical(
+              @walker(ruler, chosen),
+              (old self).walker(ruler, chosen).repeating(ruler, body, done),
+            )
           }
         }
 
@@ -210,8 +219,9 @@ fn Turtle.restore(edit self) fails Problem { @state = @saved.pop() else fail :no
 
 internal spec fn Turtle.divisions(self) -> Int { @circle.divisions }
 
-internal spec fn Turtle.walker(self, ruler: [Int]) -> Walker<Pen> {
-  walker_of(ruler, @state, @saved)
+internal spec fn Turtle.walker(self, ruler: [Int], chosen: Pen) -> Walker<Pen> {
+  saved = @saved.map(each => pose_of(ruler, each))
+  Walker { pose: pose_of(ruler, @state), saved, chosen, trail: @drawing.trail(ruler, chosen) }
 }
 
 spec fn Turtle.has_saved(self, before: Turtle<Pen>) -> Bool {

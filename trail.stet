@@ -1,0 +1,28 @@
+// What a drawing means, for the proofs. Nothing here is built.
+//
+// A *trail* lists the moves that were drawn, in order, as one ruler sees them, and marks those that
+// one chosen pen drew. The claims hold for every ruler and every pen, so they fix each move's place
+// and its pen. They can't just name that pen, since equal pens such as 0.0 and -0.0 share a line.
+
+import ./exact { Move }
+import ./rulers { measure, reading }
+
+// A move that was drawn. `stride` is the ruler's reading for one step in its direction.
+pub spec data Segment { has_pen: Bool, from: Int, stride: Int, steps: Int }
+
+// A pen that holds a NaN isn't equal to itself, but it's still the same pen.
+pub spec fn is_same_pen<Pen: Owned + Equal>(a: Pen, b: Pen) -> Bool { a == b or identical(a, b) }
+
+pub spec fn segment_of(ruler: [Int], has_pen: Bool, from: Int, move: Move) -> Segment {
+  Segment { has_pen, from, stride: reading(ruler, move.direction), steps: move.steps }
+}
+
+// The trail of some moves that follow one another.
+pub spec fn segments_of(ruler: [Int], has_pen: Bool, from: Int, moves: [Move]) -> List<Segment> {
+  claim result.size == moves.size
+
+  last = moves.last() else return []
+  earlier = moves[..moves.size - 1]
+  segments_of(ruler, has_pen, from, earlier)
+    + [segment_of(ruler, has_pen, from + measure(ruler, earlier), last)]
+}
