@@ -5,7 +5,7 @@ import ./ink { Ink }
 import ./plane { Bounds, Point, Projector }
 import ./rulers { is_ruler, measure, truly_closes }
 import ./track { Run }
-import ./trail { Segment, is_same_pen, segment_of, segments_of }
+import ./trail { Segment, are_lines_of, is_same_pen, segment_of, segments_of }
 
 // An unbroken line in one pen. It has at least two points, and one for the end of each move.
 pub data Polyline<Pen: Owned> {
@@ -18,6 +18,7 @@ pub data Polyline<Pen: Owned> {
 // A polyline before it's rounded. A position can be large, and the way to a nearby one is usually
 // small. So a stroke stores only the jump to its start, from where the stroke before it ended.
 type Stroke<Pen: Owned> { pen: Pen, jump: Position, moves: List<Move> }
+  claim @moves.size >= 1
 
 pub type Drawing<Pen: Owned + Copy + Equal> {
   circle: Circle,
@@ -82,9 +83,19 @@ pub fn Drawing.polylines(self) -> List<Polyline<Pen>> {
     if result[at].is_closed { truly_closes(@strokes[at].moves, @circle.divisions) }
   }
 
+  claim every ruler: List<Int>, chosen: Pen {
+    if is_ruler(ruler, @divisions()) { are_lines_of(result, chosen, @trail(ruler, chosen)) }
+  }
+
   var projector = Projector.new(@circle.divisions), position = Position.origin()
   var lines = List<Polyline<Pen>>()
-  for stroke in @strokes {
+  for done, stroke in @strokes {
+    invariant every ruler: List<Int>, chosen: Pen {
+      if is_ruler(ruler, @divisions()) {
+        are_lines_of(lines, chosen, trail_of(ruler, chosen, @strokes[..done]))
+      }
+    }
+
     lines.push(stroke.polyline(@circle, edit position, edit projector))
   }
 
@@ -117,13 +128,14 @@ pub fn Drawing.without_retraces(self) -> Drawing<Pen> {
 }
 
 // Takes `position` from the end of the stroke before this one to the end of this one.
-fn Stroke.polyline<Pen: Owned + Copy>(
+fn Stroke.polyline<Pen: Owned + Copy + Equal>(
   self,
   circle: Circle,
   edit position: Position,
   edit projector: Projector,
 ) -> Polyline<Pen> {
   claim if result.is_closed { truly_closes(@moves, circle.divisions) }
+  claim identical(result.pen, @pen) and result.points.size == @moves.size + 1
 
   start = position.plus(@jump, 1)
   position = start

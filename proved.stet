@@ -2,7 +2,8 @@
 
 import ./meaning { Walker, branch_is_undone, open_saves, pose_of }
 import ./rulers { is_ruler }
-import ./turtle { Command, Divisions, State, Turtle }
+import ./trail { are_lines_of }
+import ./turtle { Command, Divisions, Polyline, State, Turtle }
 
 // A turtle is called closed only if the moves that led it there add up to nothing.
 pub fn closes(divisions: Divisions, commands: [Command<Text>]) -> Bool {
@@ -16,6 +17,20 @@ pub fn closes(divisions: Divisions, commands: [Command<Text>]) -> Bool {
   var artist = Turtle<Text>.new(divisions, "black")
   artist.run(commands)
   artist.is_closed()
+}
+
+// The polylines share out just the moves that the commands make with the pen down, and one is
+// called closed only if its share comes back to its start.
+pub fn lines(divisions: Divisions, commands: [Command<Text>]) -> List<Polyline<Text>> {
+  claim every ruler: List<Int>, chosen: Text {
+    if succeeds and is_ruler(ruler, divisions) {
+      are_lines_of(result, chosen, Walker<Text>.new("black", chosen).after(ruler, commands).trail)
+    }
+  }
+
+  var artist = Turtle<Text>.new(divisions, "black")
+  artist.run(commands)
+  artist.drawing.polylines()
 }
 
 // The claims about rulers would say nothing if there were none. This one is the x axis.

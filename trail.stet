@@ -4,6 +4,7 @@
 // one chosen pen drew. The claims hold for every ruler and every pen, so they fix each move's place
 // and its pen. They can't just name that pen, since equal pens such as 0.0 and -0.0 share a line.
 
+import ./drawing { Polyline }
 import ./exact { Move }
 import ./rulers { measure, reading }
 
@@ -20,9 +21,40 @@ pub spec fn segment_of(ruler: [Int], has_pen: Bool, from: Int, move: Move) -> Se
 // The trail of some moves that follow one another.
 pub spec fn segments_of(ruler: [Int], has_pen: Bool, from: Int, moves: [Move]) -> List<Segment> {
   claim result.size == moves.size
+  claim every at in 0..moves.size {
+    result[at] == segment_of(ruler, has_pen, from + measure(ruler, moves[..at]), moves[at])
+  }
 
   last = moves.last() else return []
   earlier = moves[..moves.size - 1]
   segments_of(ruler, has_pen, from, earlier)
     + [segment_of(ruler, has_pen, from + measure(ruler, earlier), last)]
+}
+
+pub spec fn Segment.to(self) -> Int { @from + @steps * @stride }
+
+// Whether the polylines divide the whole trail among them, in order.
+pub spec fn are_lines_of<Pen: Owned + Equal>(
+  lines: [Polyline<Pen>],
+  chosen: Pen,
+  trail: [Segment],
+) -> Bool {
+  last = lines.last() else return trail.is_empty()
+  cut = trail.size - (last.points.size - 1)
+  0 <= cut < trail.size
+    and are_lines_of(lines[..lines.size - 1], chosen, trail[..cut])
+    and is_line_of(last, chosen, trail[cut..])
+}
+
+// The moves are all in the line's pen and join end to end, and a closed line's come back.
+pub spec fn is_line_of<Pen: Owned + Equal>(
+  line: Polyline<Pen>,
+  chosen: Pen,
+  moves: [Segment],
+) -> Bool {
+  moves.size >= 1
+    and line.points.size == moves.size + 1
+    and (every move in moves { move.has_pen == is_same_pen(line.pen, chosen) })
+    and (every at in 1..moves.size { moves[at].from == moves[at - 1].to() })
+    and (not line.is_closed or moves[moves.size - 1].to() == moves[0].from)
 }
