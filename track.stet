@@ -1,5 +1,7 @@
 // Sorts moves by the straight line that they lie on, so that overlaps can be found exactly.
 
+part proofs/keys
+
 import leb128
 import ./coverage { Span }
 import ./exact { Circle, Direction, Move, Position }
@@ -11,11 +13,24 @@ pub data Track { anchor: Position, axis: Direction }
 
 // Stands for the track in a few bytes for each term. Different tracks have different keys.
 pub fn Track.key(self) -> List<u8> {
+  claim result == key_of(self)
+
   var key = List<u8>()
   leb128.put_zigzag(edit key, @axis)
-  for term in @anchor.terms {
+  for done, term in @anchor.terms {
+    invariant key == bytes_of(@axis) + bytes_of_terms(@anchor.terms[..done])
+
     leb128.put_zigzag(edit key, term.direction)
+    prove Int(leb128.zigzag(term.direction)) == 2 * term.direction
+    prove Int(leb128.zigzag(term.steps))
+      == if term.steps >= 0 { 2 * term.steps } else { -2 * term.steps - 1 }
+    prove key == bytes_of(@axis) + bytes_of_terms(@anchor.terms[..done]) + bytes_of(term.direction)
     leb128.put_zigzag(edit key, term.steps)
+    prove key
+      == bytes_of(@axis)
+        + bytes_of_terms(@anchor.terms[..done])
+        + bytes_of(term.direction)
+        + bytes_of(term.steps)
   }
 
   key
@@ -60,4 +75,16 @@ pub fn Run.moves_over(self, circle: Circle, parts: [Span]) -> List<(Position, Mo
     start = circle.moved(@track.anchor, Move { direction: @track.axis, steps: from })
     (start, Move { direction: @track.axis, steps: to - from })
   })
+}
+
+pub spec fn key_of(track: Track) -> List<u8> {
+  bytes_of(track.axis) + bytes_of_terms(track.anchor.terms)
+}
+
+spec fn bytes_of(number: Int) -> List<u8> {
+  leb128.encoding(if number >= 0 { 2 * number } else { -2 * number - 1 })
+}
+
+spec fn bytes_of_terms(terms: [Move]) -> List<u8> {
+  terms.flat_map(term => bytes_of(term.direction) + bytes_of(term.steps))
 }
