@@ -63,3 +63,12 @@ proof fn sides_so_far(ruler: [Int], first: Int, turn: Int, others: [Direction]) 
     prove reading(ruler, others[others.size - 1]) == reading(ruler, first + others.size * turn)
   }
 }
+
+// A step there and a step back make a polygon with two sides.
+pub proof fn opposites_cancel(ruler: [Int], direction: Int) {
+  require is_ruler(ruler, ruler.size), ruler.size % 2 == 0
+  claim reading(ruler, direction + ruler.size / 2) == -reading(ruler, direction)
+
+  prove polygon(ruler, direction, 2) == 0
+  prove range_list(0, 2) == [0, 1]
+}

@@ -58,3 +58,51 @@ pub spec fn is_line_of<Pen: Owned + Equal>(
     and (every at in 1..moves.size { moves[at].from == moves[at - 1].to() })
     and (not line.is_closed or moves[moves.size - 1].to() == moves[0].from)
 }
+
+// One step of a move, by its two ends. It's the same step whichever way it's drawn.
+pub spec data Step { low: Int, high: Int }
+
+// The step from `number` strides past `base` to one stride further.
+pub spec fn step_at(base: Int, stride: Int, number: Int) -> Step {
+  opaque
+  from = base + number * stride
+  Step { low: min(from, from + stride), high: max(from, from + stride) }
+}
+
+pub spec fn is_among(step: Step, base: Int, stride: Int, from: Int, to: Int) -> Bool {
+  any number in min(from, to)..max(from, to) { step == step_at(base, stride, number) }
+}
+
+pub spec fn Segment.has(self, step: Step) -> Bool { is_among(step, @from, @stride, 0, @steps) }
+
+// Whether the chosen pen has drawn the step.
+pub spec fn draws(trail: [Segment], step: Step) -> Bool {
+  any segment in trail { segment.has_pen and segment.has(step) }
+}
+
+// A move has the same steps, whichever place on its line they're counted from.
+pub proof fn counted_from_base(step: Step, base: Int, stride: Int, from: Int, to: Int) {
+  claim is_among(step, base + from * stride, stride, 0, to - from)
+    == is_among(step, base, stride, from, to)
+
+  prove every number in min(from, to)..max(from, to) {
+    step_at(base, stride, number) == step_at(base + from * stride, stride, number - from)
+  }
+
+  prove every number in min(0, to - from)..max(0, to - from) {
+    step_at(base, stride, number + from) == step_at(base + from * stride, stride, number)
+  }
+}
+
+// Walking backward makes the same steps as turning round and walking forward.
+pub proof fn counted_backward(step: Step, from: Int, stride: Int, steps: Int) {
+  claim is_among(step, from, stride, 0, steps) == is_among(step, from, -stride, 0, -steps)
+
+  prove every number in min(0, steps)..max(0, steps) {
+    step_at(from, stride, number) == step_at(from, -stride, -number - 1)
+  }
+
+  prove every number in min(0, -steps)..max(0, -steps) {
+    step_at(from, -stride, number) == step_at(from, stride, -number - 1)
+  }
+}
