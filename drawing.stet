@@ -4,8 +4,10 @@ import ./exact { Circle, Move, Position }
 import ./ink { Ink }
 import ./plane { Bounds, Point, Projector }
 import ./rulers { is_ruler, measure, truly_closes }
-import ./track { Run }
-import ./trail { Segment, are_lines_of, is_same_pen, segment_of, segments_of }
+import ./track { Run, Track, key_of, keys_differ, makes }
+import ./trail {
+  Segment, Step, are_lines_of, draws, have_same_steps, is_same_pen, segment_of, segments_of,
+}
 
 // An unbroken line in one pen. It has at least two points, and one for the end of each move.
 pub data Polyline<Pen: Owned> {
@@ -113,18 +115,107 @@ pub fn Drawing.bounds(self) -> Bounds? {
 // The same drawing, less each step that an equal pen had already drawn, in either direction. A move
 // that's partly retraced is cut down to its new parts. What's left keeps its order and direction.
 pub fn Drawing.without_retraces(self) -> Drawing<Pen> {
+  claim result.divisions() == @divisions()
+
+  // Each pen is left with just the steps that it had, so none is lost, added or given to another.
+  claim every ruler: List<Int>, chosen: Pen {
+    if is_ruler(ruler, @divisions()) {
+      have_same_steps(result.trail(ruler, chosen), @trail(ruler, chosen))
+    }
+  }
+
   var ink = Ink<Pen>.new(), kept = Drawing<Pen>.new(@circle), position = Position.origin()
-  for stroke in @strokes {
+  for at, stroke in @strokes {
+    invariant kept.circle == @circle and every ruler: List<Int>, chosen: Pen {
+      if is_ruler(ruler, @divisions()) {
+        measure(ruler, position.terms) == reach(ruler, @strokes[..at])
+          and kept.shows(ruler, chosen, ink)
+          and have_same_steps(kept.trail(ruler, chosen), trail_of(ruler, chosen, @strokes[..at]))
+      }
+    }
+
     position = position.plus(stroke.jump, 1)
-    for move in stroke.moves {
-      run = Run.of(@circle, position, move)
-      fresh = ink.draw(run.track.key(), stroke.pen, run.span())
-      for (start, part) in run.moves_over(@circle, fresh) { kept.add(stroke.pen, start, part) }
+    for done, move in stroke.moves {
+      invariant kept.circle == @circle and every ruler: List<Int>, chosen: Pen {
+        if is_ruler(ruler, @divisions()) {
+          from = reach(ruler, @strokes[..at]) + measure(ruler, stroke.jump.terms)
+          begun = segments_of(ruler, is_same_pen(stroke.pen, chosen), from, stroke.moves[..done])
+          measure(ruler, position.terms) == from + measure(ruler, stroke.moves[..done])
+            and kept.shows(ruler, chosen, ink)
+            and have_same_steps(
+              kept.trail(ruler, chosen),
+              trail_of(ruler, chosen, @strokes[..at]) + begun,
+            )
+        }
+      }
+
+      kept.add_new_steps(edit ink, stroke.pen, position, move)
       position = @circle.moved(position, move)
     }
   }
 
   kept
+}
+
+// Draws the parts of a move that `ink` doesn't have in this pen, and notes them there.
+fn Drawing.add_new_steps(edit self, edit ink: Ink<Pen>, pen: Pen, start: Position, move: Move) {
+  claim @circle == old @circle
+  claim every ruler: List<Int>, chosen: Pen, step: Step {
+    if is_ruler(ruler, @divisions()) and (old self).shows(ruler, chosen, old ink) {
+      is_added = is_same_pen(pen, chosen) and makes(ruler, start, move, step)
+      @has_gained(old self, ruler, chosen, step, is_added)
+    }
+  }
+
+  claim every ruler: List<Int>, chosen: Pen {
+    if is_ruler(ruler, @divisions()) and (old self).shows(ruler, chosen, old ink) {
+      @shows(ruler, chosen, ink)
+    }
+  }
+
+  run = Run.of(@circle, start, move)
+  fresh = ink.draw(run.track.key(), pen, run.span())
+  prove every track: Track {
+    if key_of(track) == key_of(run.track) { track == run.track }
+  } by {
+    keys_differ(track, run.track)
+  }
+
+  @add_all(pen, run.moves_over(@circle, fresh))
+}
+
+fn Drawing.add_all(edit self, pen: Pen, pieces: [(Position, Move)]) {
+  claim @circle == old @circle
+  claim every ruler: List<Int>, chosen: Pen, step: Step {
+    if is_ruler(ruler, @divisions()) {
+      is_added = is_same_pen(pen, chosen)
+        and any piece in pieces { makes(ruler, piece.0, piece.1, step) }
+      @has_gained(old self, ruler, chosen, step, is_added)
+    }
+  }
+
+  for (start, move) in pieces { @add(pen, start, move) }
+}
+
+// Whether the chosen pen has the step just if it had it before, or the step is added.
+spec fn Drawing.has_gained(
+  self,
+  before: Drawing<Pen>,
+  ruler: [Int],
+  chosen: Pen,
+  step: Step,
+  is_added: Bool,
+) -> Bool {
+  draws(@trail(ruler, chosen), step) == (draws(before.trail(ruler, chosen), step) or is_added)
+}
+
+// Whether every step that `ink` has for the chosen pen is really in the drawing.
+spec fn Drawing.shows(self, ruler: [Int], chosen: Pen, ink: Ink<Pen>) -> Bool {
+  every key: List<u8>, track: Track, number: Int {
+    if key == key_of(track) and ink.has(key, chosen, number) {
+      draws(@trail(ruler, chosen), track.step(ruler, number))
+    }
+  }
 }
 
 // Takes `position` from the end of the stroke before this one to the end of this one.

@@ -11,7 +11,7 @@ spec fn has_drawn<Pen: Owned + Equal>(layers: [Layer<Pen>], pen: Pen, step: Int)
   layers.find_where(layer => layer.pen == pen) is some(at) and layers[at].coverage.has(step)
 }
 
-spec fn Ink.has(self, track: List<u8>, pen: Pen, step: Int) -> Bool {
+pub spec fn Ink.has(self, track: List<u8>, pen: Pen, step: Int) -> Bool {
   @tracks.get(track) is some(layers) and has_drawn(layers, pen, step)
 }
 

@@ -80,6 +80,10 @@ pub spec fn draws(trail: [Segment], step: Step) -> Bool {
   any segment in trail { segment.has_pen and segment.has(step) }
 }
 
+pub spec fn have_same_steps(a: [Segment], b: [Segment]) -> Bool {
+  every step: Step { draws(a, step) == draws(b, step) }
+}
+
 // A move has the same steps, whichever place on its line they're counted from.
 pub proof fn counted_from_base(step: Step, base: Int, stride: Int, from: Int, to: Int) {
   claim is_among(step, base + from * stride, stride, 0, to - from)
