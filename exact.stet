@@ -64,7 +64,7 @@ pub fn Circle.turned(self, direction: Direction, turn: Int) -> Direction {
 
 // The fewest times that a turn has to be made to add up to a whole number of full turns.
 pub fn Circle.turns_to_come_round(self, turn: Direction) -> Int {
-  claim result >= 1 and result * turn % @divisions == 0
+  claim result >= 1 and result * turn % @divisions == 0 and @divisions % result == 0
   claim every fewer in 1..result { fewer * turn % @divisions != 0 } by {
     if fewer * turn % @divisions == 0 { comes_round_no_sooner(@divisions, turn, fewer) }
   }

@@ -12,6 +12,7 @@ pub spec data Walker<Pen: Owned + Equal> {
   saved: List<Pose<Pen>>,
   chosen: Pen,  // The pen that the trail marks.
   trail: List<Segment>,
+  has_failed: Bool = false,  // Whether it has tried to restore with nothing saved.
 }
 
 pub spec fn pose_of<Pen: Owned>(ruler: [Int], state: State<Pen>) -> Pose<Pen> {
@@ -56,7 +57,7 @@ pub spec fn Walker.obeying(self, ruler: [Int], command: Command<Pen>) -> Walker<
     :pen(pen) => Walker { ..self, pose: Pose { ..@pose, pen } }
     :save => Walker { ..self, saved: @saved + [@pose] }
     :restore => {
-      pose = @saved.last() else return self
+      pose = @saved.last() else return Walker { ..self, has_failed: true }
       Walker { ..self, pose, saved: @saved[..@saved.size - 1] }
     }
     :repeat(times, body) => @repeating(ruler, body, times)

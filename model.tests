@@ -243,3 +243,37 @@ test "a square that's retraced backward is found at every tilt in degrees" {
     expect_runs_agree(degrees, [[:left(tilt), there, :left(90), back]])
   }
 }
+
+// It's enough to try once for each division, since every heading has come back by then.
+fn Model.repetitions_to_close(take self, motif: [Command<Color>]) -> Int? {
+  start = @pose
+  @pose.is_down = false
+  for count in 1..=@ring.n {
+    _ = @obey(motif)
+    @steps.clear()
+    is_facing_back = (@pose.heading - start.heading) % @ring.n == 0
+    if is_facing_back and @pose.place.exact == start.place.exact { return count }
+  }
+
+  none
+}
+
+test "a motif with branches comes back when the model's does, wherever it starts" (seed: u32) {
+  var rng = random.new(seed)
+  for ring in [Ring.new(1 + rng.below(12)), degrees] {
+    lead_in: List<Command<Color>> = [:left(rng.below(ring.n)), :forward(2), :save, :left(1)]
+    var model = Model.new(ring), real = Turtle<Color>.new(ring.n, :red)
+    _ = model.obey(lead_in)
+    real.run(lead_in)
+
+    // Half of the motifs end by facing the way that they began, and so they close or drift.
+    var motif = random_commands(edit rng, ring.n, 1), scout = Model.new(ring)
+    if not scout.obey(motif) {
+      expect real.repetitions_to_close(motif) fails :nothing_saved
+      continue
+    }
+
+    if rng.below(2) == 0 { motif.push(:right(scout.pose.heading)) }
+    expect real.repetitions_to_close(motif) == model.repetitions_to_close(motif)
+  }
+}

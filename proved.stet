@@ -66,3 +66,18 @@ pub fn branch_in_a_list(
   with_branch.run(before + [:save] + commands + [:restore])
   (without.state, with_branch.state)
 }
+
+// A turtle that repeats a motif as often as it's told is back where it was, and faces the same way.
+pub fn repeat_as_told(edit artist: Turtle<Text>, motif: List<Command<Text>>) {
+  claim every ruler: List<Int> {
+    if succeeds and is_ruler(ruler, artist.divisions()) {
+      (now, was) = (pose_of(ruler, artist.state), pose_of(ruler, old artist.state))
+      now.place == was.place and now.heading == was.heading
+    }
+  } by {
+    prove artist.walker(ruler, "black").pose == pose_of(ruler, artist.state)
+  }
+
+  times = artist.repetitions_to_close(motif) else return
+  artist.run([:repeat(times, motif)])
+}

@@ -9,6 +9,7 @@ pub module
 import ./drawing
 import ./exact { Circle }
 import ./meaning { Walker, grew_by, open_saves, pose_of }
+import ./motifs { comes_back, has_effect, is_back_after }
 import ./plane
 import ./rulers { is_ruler }
 
@@ -73,6 +74,8 @@ pub type Turtle<Pen: Owned + Copy + Equal> {
   pub readonly drawing: Drawing<Pen>,
 }
   claim @drawing.divisions() == @circle.divisions
+  claim @state.heading < @circle.divisions
+  claim every each in @saved { each.heading < @circle.divisions }
 
 // The turtle starts at the origin and faces along the x axis, with its pen down.
 pub fn Turtle.new(divisions: Divisions, take pen: Pen) -> Turtle<Pen> {
@@ -123,13 +126,35 @@ pub fn Turtle.point(self) -> Point {
 // the motif can't restore a state that it didn't save.
 pub fn Turtle.repetitions_to_close(self, motif: [Command<Pen>], max_commands: Size? = none) -> Int?
     fails Problem {
+  claim every ruler: List<Int>, chosen: Pen {
+    if succeeds and result is some(times) and is_ruler(ruler, @circle.divisions) {
+      walker = @walker(ruler, chosen)
+      times >= 1
+        and is_back_after(walker, ruler, motif, times)
+        and every fewer in 1..times { not is_back_after(walker, ruler, motif, fewer) }
+    }
+  }
+
   var scout = Turtle<Pen>.new(@circle.divisions, @state.pen)
   scout.run(motif, max_commands)
 
   // A motif that turns is a rotation about some center, so the position comes back when the
   // heading does. One that doesn't turn is a shift.
   if scout.state.heading == 0 and not scout.is_closed() { return none }
-  @circle.turns_to_come_round(scout.state.heading)
+  times = @circle.turns_to_come_round(scout.state.heading)
+  spec (shift, turn) = (scout.state.position.terms, scout.state.heading)
+  prove has_effect(motif, @state.pen, @circle.divisions, shift, turn)
+  prove every ruler: List<Int>, chosen: Pen {
+    if is_ruler(ruler, @circle.divisions) {
+      walker = @walker(ruler, chosen)
+      is_back_after(walker, ruler, motif, times)
+        and every fewer in 1..times { not is_back_after(walker, ruler, motif, fewer) }
+    }
+  } by {
+    comes_back(@walker(ruler, chosen), ruler, motif, @state.pen, shift, turn, times)
+  }
+
+  times
 }
 
 fn Turtle.run_nested(edit self, commands: [Command<Pen>], nesting: Int, edit budget: Size?)
@@ -203,6 +228,12 @@ fn spend(edit budget: Size?) fails Problem {
 }
 
 fn Turtle.move(edit self, steps: Int, sign: Int) fails Problem {
+  claim every ruler: List<Int>, chosen: Pen {
+    if succeeds and is_ruler(ruler, @circle.divisions) {
+      identical(@walker(ruler, chosen), (old self).walker(ruler, chosen).moved(ruler, steps * sign))
+    }
+  }
+
   room = max_travel - @traveled
   if not (-room <= steps <= room) { fail :too_far }
   @traveled += steps.abs()

@@ -26,6 +26,11 @@ fn main() {
   check("a large prime", 1009, [:repeat(1009, [:forward(1), :right(1)])], (true, 1009))
   check("seconds of arc", 1_296_000, [:repeat(1296, [:forward(1), :left(1000)])], (true, 1296))
 
+  rosette: List<Command<Int>> = [:repeat(100_000, [:forward(1), :left(6)]), :left(7)]
+  if Turtle<Int>.new(360, 0).repetitions_to_close(rosette) != 360 {
+    fail WrongAnswer { figure: "a long motif" }
+  }
+
   // The dashes go down the line, and then one move fills all the gaps.
   dashes: Command<Int> = :repeat(200_000, [:pen_down, :back(1), :pen_up, :back(1)])
   check("dashes", 4, [dashes, :pen_down, :forward(400_000)], (true, 400_000))
