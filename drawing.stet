@@ -2,7 +2,7 @@
 
 import ./exact { Circle, Move, Position }
 import ./ink { Ink }
-import ./plane { Bounds, Point, Projector }
+import ./plane { Bounds, Point, Projector, are_numbers }
 import ./rulers { is_ruler, measure, truly_closes }
 import ./track { Run, Track, key_of, keys_differ, makes }
 import ./trail {
@@ -15,6 +15,14 @@ pub data Polyline<Pen: Owned> {
   points: List<Point>,
   bounds: Bounds,
   is_closed: Bool,  // Whether it ends exactly where it starts. If so, the last point is the first.
+}
+
+// Whether the line's bounds hold its points, and a closed one ends on the very floats that it began
+// with.
+spec fn Polyline.is_well_rounded(self) -> Bool {
+  @points.size >= 2
+    and (not are_numbers(@points) or @bounds.holds(@points))
+    and (not @is_closed or identical(@points[@points.size - 1], @points[0]))
 }
 
 // A polyline before it's rounded. A position can be large, and the way to a nearby one is usually
@@ -81,6 +89,7 @@ internal fn Drawing.add(edit self, pen: Pen, start: Position, move: Move) {
 // Returns the lines in the order that they were drawn.
 pub fn Drawing.polylines(self) -> List<Polyline<Pen>> {
   claim result.size == @strokes.size
+  claim every line in result { line.is_well_rounded() }
   claim every at in 0..result.size {
     if result[at].is_closed { truly_closes(@strokes[at].moves, @circle.divisions) }
   }
@@ -107,6 +116,11 @@ pub fn Drawing.polylines(self) -> List<Polyline<Pen>> {
 // The smallest rectangle that holds all the lines, or none if nothing is drawn. It doesn't allow
 // for the width of a pen.
 pub fn Drawing.bounds(self) -> Bounds? {
+  claim (result is none) == @strokes.is_empty()
+  claim if result is some(bounds) and @polylines().all(line => are_numbers(line.points)) {
+    every line in @polylines() { bounds.holds(line.points) }
+  }
+
   var total: Bounds? = none
   for line in @polylines() { total = (total else line.bounds).union(line.bounds) }
   total
@@ -227,6 +241,7 @@ fn Stroke.polyline<Pen: Owned + Copy + Equal>(
 ) -> Polyline<Pen> {
   claim if result.is_closed { truly_closes(@moves, circle.divisions) }
   claim identical(result.pen, @pen) and result.points.size == @moves.size + 1
+  claim result.is_well_rounded()
 
   start = position.plus(@jump, 1)
   position = start

@@ -4,7 +4,7 @@
 import math { tau }
 import random
 import ./cyclotomic { Polynomial, Ring }
-import ./turtle { Command, Drawing, Point, Turtle }
+import ./turtle { Bounds, Command, Drawing, Point, Turtle }
 
 type Color = red | blue
 
@@ -111,6 +111,19 @@ fn expect_steps(drawing: Drawing<Color>, steps: [Step]) {
     for i, step in line { expect step.to.is_near(points[i + 1]) }
     expect polyline.points.all(point => polyline.bounds.contains(point))
     expect drawing.bounds() is some(bounds) and bounds.union(polyline.bounds) == bounds
+    expect polyline.bounds == tightest(polyline.points)
+  }
+
+  if drawing.bounds() is some(bounds) {
+    expect bounds == tightest(polylines.flat_map(line => line.points))
+  }
+}
+
+fn tightest(points: [Point]) -> Bounds {
+  (xs, ys) = (points.map(point => point.x).sorted(), points.map(point => point.y).sorted())
+  Bounds {
+    min: Point { x: xs[0], y: ys[0] },
+    max: Point { x: xs[xs.size - 1], y: ys[ys.size - 1] },
   }
 }
 

@@ -1,7 +1,7 @@
 // Floating-point coordinates, which are only for output. Nothing is decided by comparing them.
 
 import math { tau }
-import ./exact { Direction, Divisions, Position }
+import ./exact { Direction, Divisions, Move, Position }
 
 // One step is one unit. x grows to the right, and y grows upward.
 pub data Point { x: F64, y: F64 }
@@ -26,12 +26,18 @@ pub fn Bounds.union(self, other: Bounds) -> Bounds {
   }
 }
 
+pub spec fn are_numbers(points: [Point]) -> Bool {
+  every point in points { not point.x.is_nan() and not point.y.is_nan() }
+}
+
+pub spec fn Bounds.holds(self, points: [Point]) -> Bool {
+  every point in points { @min.x <= point.x <= @max.x and @min.y <= point.y <= @max.y }
+}
+
 // The smallest rectangle that holds all the points.
 pub fn bounds_of(points: [Point]) -> Bounds {
   require points.size > 0
-  claim if points.all(point => not point.x.is_nan() and not point.y.is_nan()) {
-    every point in points { result.contains(point) }
-  }
+  claim if are_numbers(points) { result.holds(points) }
 
   var bounds = Bounds { min: points[0], max: points[0] }
   for point in points { bounds = bounds.union(Bounds { min: point, max: point }) }
@@ -39,16 +45,28 @@ pub fn bounds_of(points: [Point]) -> Bounds {
 }
 
 // Rounds exact positions to points, and remembers the sines and cosines that it has worked out.
-pub type Projector { divisions: Divisions, units: Map<Direction, Point> }
+pub type Projector { pub readonly divisions: Divisions, units: Map<Direction, Point> }
+  claim every direction, unit in @units { identical(unit, unit_point(direction, @divisions)) }
+
+pub spec fn point_of(terms: [Move], divisions: Divisions) -> Point {
+  last = terms.last() else return Point { x: 0.0, y: 0.0 }
+  before = point_of(terms[..terms.size - 1], divisions)
+  unit = unit_point(last.direction, divisions)
+  Point { x: before.x + F64(last.steps) * unit.x, y: before.y + F64(last.steps) * unit.y }
+}
 
 pub fn Projector.new(divisions: Divisions) -> Projector { Projector { divisions, units: Map() } }
 
 // The point depends only on the position, and not on the route there. So rounding errors don't
 // build up along a path, and a path that comes back to a place gets the very same floats.
 pub fn Projector.point(edit self, position: Position) -> Point {
+  claim @divisions == old @divisions and identical(result, point_of(position.terms, @divisions))
+
   divisions = @divisions
   var x = 0.0, y = 0.0
-  for term in position.terms {
+  for done, term in position.terms {
+    invariant identical(Point { x, y }, point_of(position.terms[..done], divisions))
+
     unit = @units.get_or_insert_by(term.direction, () => unit_point(term.direction, divisions))
     x += F64(term.steps) * unit.x
     y += F64(term.steps) * unit.y

@@ -15,6 +15,16 @@ test "a step in any direction lands where the sine and cosine say" {
   }
 }
 
+test "a unit is never NaN, and is right on circles of any size" (
+  divisions: Divisions,
+  turn: Direction,
+) {
+  direction = turn % divisions
+  unit = unit_point(direction, divisions)
+  angle = tau * F64(direction) / F64(divisions)
+  expect (unit.x - angle.cos()).abs() < 1e-14 and (unit.y - angle.sin()).abs() < 1e-14
+}
+
 test "steps along the axes give whole numbers" {
   quarter = each(1, 2, 3, 5, 15, 90, 324_000)
   expect point_after(4 * quarter, 0, 7) == Point { x: 7.0, y: 0.0 }
