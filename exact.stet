@@ -6,6 +6,12 @@
 // *redundant*, and a step along it is counted as a step back along each of the others. The
 // directions that remain are independent, and so a position can be written in only one way.
 
+part proofs/factoring
+
+import ./primes {
+  divides_in_turn, divides_past_power, divisor_has_none_below, has_no_divisor_below, is_power_of,
+  is_prime, least_divisor_is_prime, next_power, power_divides_other, prime_if_none_to_root,
+}
 import ./rulers { is_ruler, measure, other_sides_cancel, reading, readings }
 
 // A position may need almost one number for each direction, so memory sets a limit. This one has
@@ -33,6 +39,7 @@ type Factor { prime: Divisions, power: Divisions }
 
 pub type Circle { pub readonly divisions: Divisions, factors: List<Factor> }
   claim every factor in @factors { factor.prime >= 2 and @divisions % factor.prime == 0 }
+  claim are_factors_of(@factors, @divisions) and product(@factors) == @divisions
 
 pub fn Circle.new(divisions: Divisions) -> Circle {
   claim result.divisions == divisions
@@ -40,12 +47,40 @@ pub fn Circle.new(divisions: Divisions) -> Circle {
   var factors = List<Factor>(), rest: Int = divisions, candidate = 2
   while rest > 1 {
     invariant rest >= 1 and divisions % rest == 0 and candidate >= 2
+    invariant are_factors_of(factors, divisions) and product(factors) * rest == divisions
+    invariant has_no_divisor_below(rest, candidate)
+    invariant every factor in factors { rest % factor.prime != 0 }
 
     prime = if candidate * candidate > rest { rest } else { candidate }
+    spec whole = rest
+    prove if rest % prime == 0 { is_prime(prime) } by {
+      if candidate * candidate > rest {
+        prime_if_none_to_root(rest, candidate)
+      } else {
+        least_divisor_is_prime(rest, candidate)
+      }
+    }
+
     var power = 1
     while rest % prime == 0 {
+      invariant rest >= 1 and power >= 1 and power * rest == whole and is_power_of(power, prime)
+      invariant power == 1 or power % prime == 0
+
+      proof divides_in_turn(prime, rest, whole)
+      proof next_power(power, prime)
       rest /= prime
       power *= prime
+    }
+
+    proof divisor_has_none_below(whole, rest, candidate)
+    prove has_no_divisor_below(rest, candidate + 1)
+    prove every factor in factors { rest % factor.prime != 0 } by {
+      divides_in_turn(factor.prime, rest, whole)
+    }
+
+    proof if power > 1 {
+      divides_in_turn(prime, power, whole)
+      is_next_factor(factors, divisions, prime, power, rest)
     }
 
     if power > 1 { factors.push(Factor { prime, power }) }
