@@ -6,7 +6,7 @@
 // *redundant*, and a step along it is counted as a step back along each of the others. The
 // directions that remain are independent, and so a position can be written in only one way.
 
-part proofs/factoring
+part proofs/factoring, proofs/polygons
 
 import ./primes {
   divides_in_turn, divides_past_power, divisor_has_none_below, has_no_divisor_below, is_power_of,
@@ -90,6 +90,21 @@ pub fn Circle.new(divisions: Divisions) -> Circle {
   Circle { divisions, factors }
 }
 
+// Whether the terms are in order of direction, and none has a redundant direction or zero steps.
+pub spec fn Circle.is_standard(self, terms: [Move]) -> Bool {
+  is_ascending(terms) and every term in terms { term.steps != 0 and @is_basic(term.direction) }
+}
+
+spec fn is_ascending(terms: [Move]) -> Bool {
+  every later in 0..terms.size {
+    every at in 0..later { terms[at].direction < terms[later].direction }
+  }
+}
+
+spec fn Circle.is_basic(self, direction: Direction) -> Bool {
+  direction < @divisions and every factor in @factors { not factor.is_redundant(direction) }
+}
+
 // Turns counterclockwise by any number of divisions.
 pub fn Circle.turned(self, direction: Direction, turn: Int) -> Direction {
   claim result == (direction + turn).floor_mod(@divisions)
@@ -113,8 +128,11 @@ pub fn Circle.unit(self, direction: Direction) -> Position {
     if is_ruler(ruler, @divisions) { measure(ruler, result.terms) == reading(ruler, direction) }
   }
 
+  claim if direction < @divisions { @is_standard(result.terms) }
+
   var directions: List<Direction> = [direction], steps = 1
-  for factor in @factors {
+  for done, factor in @factors {
+    invariant steps != 0 and (direction >= @divisions or @is_reduced(directions, direction, done))
     invariant every ruler: List<Int> {
       if is_ruler(ruler, @divisions) {
         steps * readings(ruler, directions) == reading(ruler, direction)
@@ -122,7 +140,13 @@ pub fn Circle.unit(self, direction: Direction) -> Position {
     }
 
     if factor.is_redundant(direction) {
+      spec before = directions
       directions = @ways_round(directions, factor.prime)
+      proof if direction < @divisions {
+        reduced_are_apart(self, before, direction, done)
+        other_sides_are_reduced(self, before, directions, direction, done)
+      }
+
       steps = -steps
     }
   }
@@ -145,6 +169,11 @@ fn Circle.ways_round(self, directions: [Direction], sides: Divisions) -> List<Di
     if is_ruler(ruler, @divisions) { readings(ruler, result) == -readings(ruler, directions) }
   }
 
+  claim if directions.all(each => each < @divisions)
+      and are_on_different_polygons(directions, @divisions / sides) {
+    are_other_sides(result, directions, @divisions, @divisions / sides)
+  }
+
   var all = List<Direction>()
   for direction in directions { all.append(@other_sides(direction, sides)) }
 
@@ -158,6 +187,19 @@ fn Circle.other_sides(self, direction: Direction, sides: Divisions) -> List<Dire
     if is_ruler(ruler, @divisions) { readings(ruler, result) == -reading(ruler, direction) }
   } by {
     if is_ruler(ruler, @divisions) { other_sides_cancel(ruler, direction, result) }
+  }
+
+  claim if direction < @divisions {
+    are_other_sides(result, [direction], @divisions, @divisions / sides)
+  } by {
+    prove every i in 0..result.size {
+      is_other_side(result[i], direction, @divisions / sides)
+        and (result[i] == direction + (i + 1) * (@divisions / sides)
+          or result[i] == direction + (i + 1) * (@divisions / sides) - @divisions)
+        and 0 < (i + 1) * (@divisions / sides) < @divisions
+    } by {
+      turned_is_other_side(@divisions, sides, direction, i + 1)
+    }
   }
 
   List.filled_by(sides - 1, i => @turned(direction, (i + 1) * (@divisions / sides)))
