@@ -30,11 +30,16 @@ spec fn Polyline.is_well_rounded(self) -> Bool {
 type Stroke<Pen: Owned> { pen: Pen, jump: Position, moves: List<Move> }
   claim @moves.size >= 1
 
+spec fn Stroke.is_on(self, circle: Circle) -> Bool {
+  circle.is_standard(@jump.terms) and every move in @moves { move.direction < circle.divisions }
+}
+
 pub type Drawing<Pen: Owned + Copy + Equal> {
   circle: Circle,
   strokes: List<Stroke<Pen>>,
   end: Position,  // Where the last stroke ends, or the origin.
 }
+  claim @circle.is_standard(@end.terms) and every stroke in @strokes { stroke.is_on(@circle) }
   claim every ruler: List<Int> {
     if is_ruler(ruler, @circle.divisions) { measure(ruler, @end.terms) == reach(ruler, @strokes) }
   }
@@ -61,12 +66,15 @@ internal spec fn Drawing.trail(self, ruler: [Int], pen: Pen) -> List<Segment> {
 
 internal spec fn Drawing.divisions(self) -> Int { @circle.divisions }
 
+internal spec fn Drawing.is_on(self, circle: Circle) -> Bool { @circle == circle }
+
 internal fn Drawing.new(circle: Circle) -> Drawing<Pen> {
   Drawing { circle, strokes: [], end: Position.origin() }
 }
 
 // Draws a move. It continues the last stroke if that ends at `start` and has the same pen.
 internal fn Drawing.add(edit self, pen: Pen, start: Position, move: Move) {
+  proved require @circle.can_make(start, move)
   claim @circle == old @circle
   claim if move.steps == 0 { identical(self, old self) }
   claim every ruler: List<Int>, chosen: Pen {
@@ -140,7 +148,8 @@ pub fn Drawing.without_retraces(self) -> Drawing<Pen> {
 
   var ink = Ink<Pen>.new(), kept = Drawing<Pen>.new(@circle), position = Position.origin()
   for at, stroke in @strokes {
-    invariant kept.circle == @circle and every ruler: List<Int>, chosen: Pen {
+    invariant kept.circle == @circle and @circle.is_standard(position.terms)
+    invariant every ruler: List<Int>, chosen: Pen {
       if is_ruler(ruler, @divisions()) {
         measure(ruler, position.terms) == reach(ruler, @strokes[..at])
           and kept.shows(ruler, chosen, ink)
@@ -150,7 +159,8 @@ pub fn Drawing.without_retraces(self) -> Drawing<Pen> {
 
     position = position.plus(stroke.jump, 1)
     for done, move in stroke.moves {
-      invariant kept.circle == @circle and every ruler: List<Int>, chosen: Pen {
+      invariant kept.circle == @circle and @circle.is_standard(position.terms)
+      invariant every ruler: List<Int>, chosen: Pen {
         if is_ruler(ruler, @divisions()) {
           from = reach(ruler, @strokes[..at]) + measure(ruler, stroke.jump.terms)
           begun = segments_of(ruler, is_same_pen(stroke.pen, chosen), from, stroke.moves[..done])
@@ -173,6 +183,7 @@ pub fn Drawing.without_retraces(self) -> Drawing<Pen> {
 
 // Draws the parts of a move that `ink` doesn't have in this pen, and notes them there.
 fn Drawing.add_new_steps(edit self, edit ink: Ink<Pen>, pen: Pen, start: Position, move: Move) {
+  proved require @circle.can_make(start, move)
   claim @circle == old @circle
   claim every ruler: List<Int>, chosen: Pen, step: Step {
     if is_ruler(ruler, @divisions()) and (old self).shows(ruler, chosen, old ink) {
@@ -199,6 +210,7 @@ fn Drawing.add_new_steps(edit self, edit ink: Ink<Pen>, pen: Pen, start: Positio
 }
 
 fn Drawing.add_all(edit self, pen: Pen, pieces: [(Position, Move)]) {
+  proved require every piece in pieces { @circle.can_make(piece.0, piece.1) }
   claim @circle == old @circle
   claim every ruler: List<Int>, chosen: Pen, step: Step {
     if is_ruler(ruler, @divisions()) {

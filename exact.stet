@@ -95,10 +95,18 @@ pub spec fn Circle.is_standard(self, terms: [Move]) -> Bool {
   is_ascending(terms) and every term in terms { term.steps != 0 and @is_basic(term.direction) }
 }
 
+pub spec fn Circle.can_make(self, start: Position, move: Move) -> Bool {
+  @is_standard(start.terms) and move.direction < @divisions
+}
+
 spec fn is_ascending(terms: [Move]) -> Bool {
   every later in 0..terms.size {
     every at in 0..later { terms[at].direction < terms[later].direction }
   }
+}
+
+spec fn all_precede(earlier: [Move], later: [Move]) -> Bool {
+  later.is_empty() or every term in earlier { term.direction < later[0].direction }
 }
 
 spec fn Circle.is_basic(self, direction: Direction) -> Bool {
@@ -213,6 +221,8 @@ pub fn Circle.moved(self, start: Position, move: Move) -> Position {
     }
   }
 
+  claim if @can_make(start, move) { @is_standard(result.terms) }
+
   start.plus(@unit(move.direction), move.steps)
 }
 
@@ -228,6 +238,12 @@ internal fn Position.plus(self, other: Position, times: Int) -> Position {
     measure(ruler, result.terms) == measure(ruler, @terms) + times * measure(ruler, other.terms)
   }
 
+  claim every circle: Circle {
+    if circle.is_standard(@terms) and circle.is_standard(other.terms) {
+      circle.is_standard(result.terms)
+    }
+  }
+
   var terms = List<Move>(), at = 0
   terms.reserve(@terms.size + other.terms.size)
   for done, added in other.terms {
@@ -236,10 +252,26 @@ internal fn Position.plus(self, other: Position, times: Int) -> Position {
         == measure(ruler, @terms[..at]) + times * measure(ruler, other.terms[..done])
     }
 
+    invariant every circle: Circle {
+      if circle.is_standard(@terms) and circle.is_standard(other.terms) {
+        circle.is_standard(terms)
+          and all_precede(terms, @terms[at..])
+          and all_precede(terms, other.terms[done..])
+      }
+    }
+
     while at < @terms.size and @terms[at].direction < added.direction {
       invariant at <= @terms.size and every ruler: List<Int> {
         measure(ruler, terms)
           == measure(ruler, @terms[..at]) + times * measure(ruler, other.terms[..done])
+      }
+
+      invariant every circle: Circle {
+        if circle.is_standard(@terms) and circle.is_standard(other.terms) {
+          circle.is_standard(terms)
+            and all_precede(terms, @terms[at..])
+            and all_precede(terms, other.terms[done..])
+        }
       }
 
       terms.push(@terms[at])

@@ -38,6 +38,10 @@ pub fn Track.key(self) -> List<u8> {
   key
 }
 
+pub spec fn Track.is_on(self, circle: Circle) -> Bool {
+  circle.is_standard(@anchor.terms) and @axis < circle.divisions
+}
+
 pub spec fn Track.place(self, ruler: [Int], number: Int) -> Int {
   measure(ruler, @anchor.terms) + number * reading(ruler, @axis)
 }
@@ -60,6 +64,7 @@ pub data Run { track: Track, from: Int, to: Int } where from != to
 
 pub fn Run.of(circle: Circle, start: Position, move: Move) -> Run {
   require move.steps != 0
+  claim if circle.can_make(start, move) { result.track.is_on(circle) }
   claim every ruler: List<Int>, step: Step {
     if is_ruler(ruler, circle.divisions) {
       result.track.has(ruler, result.span(), step) == makes(ruler, start, move, step)
@@ -120,6 +125,10 @@ pub fn Run.span(self) -> Span { Span { low: min(@from, @to), high: max(@from, @t
 // Turns some ascending parts of the run's span back into moves, each with its start. They go the
 // same way as the run, and come in the order that it reaches them.
 pub fn Run.moves_over(self, circle: Circle, parts: [Span]) -> List<(Position, Move)> {
+  claim if @track.is_on(circle) {
+    every piece in result { circle.can_make(piece.0, piece.1) }
+  }
+
   claim every ruler: List<Int>, step: Step {
     if is_ruler(ruler, circle.divisions) {
       (any piece in result { makes(ruler, piece.0, piece.1, step) })

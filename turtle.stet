@@ -64,6 +64,10 @@ pub data State<Pen: Owned> {
   is_pen_down: Bool,
 }
 
+spec fn State.is_on(self, circle: Circle) -> Bool {
+  @heading < circle.divisions and circle.is_standard(@position.terms)
+}
+
 type Travel = Int where 0 <= it <= max_travel
 
 pub type Turtle<Pen: Owned + Copy + Equal> {
@@ -73,9 +77,8 @@ pub type Turtle<Pen: Owned + Copy + Equal> {
   pub readonly state: State<Pen>,
   pub readonly drawing: Drawing<Pen>,
 }
-  claim @drawing.divisions() == @circle.divisions
-  claim @state.heading < @circle.divisions
-  claim every each in @saved { each.heading < @circle.divisions }
+  claim @drawing.is_on(@circle) and @state.is_on(@circle)
+  claim every each in @saved { each.is_on(@circle) }
 
 // The turtle starts at the origin and faces along the x axis, with its pen down.
 pub fn Turtle.new(divisions: Divisions, take pen: Pen) -> Turtle<Pen> {
