@@ -6,13 +6,16 @@
 // *redundant*, and a step along it is counted as a step back along each of the others. The
 // directions that remain are independent, and so a position can be written in only one way.
 
-part proofs/factoring, proofs/polygons
+part proofs/factoring, proofs/polygons, proofs/uniqueness, proofs/weights
 
 import ./primes {
   divides_in_turn, divides_past_power, divisor_has_none_below, has_no_divisor_below, is_power_of,
   is_prime, least_divisor_is_prime, next_power, power_divides_other, prime_if_none_to_root,
 }
-import ./rulers { is_ruler, measure, other_sides_cancel, reading, readings }
+import ./rulers {
+  fits, is_ruler, is_same_place, measure, other_sides_cancel, polygon, reading, readings,
+}
+import ./stars { closes_if_parts_do, each_once, full_turns_change_nothing }
 
 // A position may need almost one number for each direction, so memory sets a limit. This one has
 // room for seconds of arc.

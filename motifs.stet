@@ -2,7 +2,7 @@
 
 import ./exact { Move, max_divisions }
 import ./meaning { Pose, Walker }
-import ./rulers { is_ruler, measure, reading }
+import ./rulers { fits, is_ruler, measure, reading }
 import ./stars {
   comes_round_in, full_turns_change_nothing, not_round_sooner, polygon_closes, star,
   star_is_polygon, turned_reading, turned_ruler, turning_keeps_a_ruler,
@@ -36,11 +36,6 @@ pub spec fn is_back_after<Pen: Owned + Equal>(
 ) -> Bool {
   pose = walker.repeating(ruler, motif, times).pose
   pose.place == walker.pose.place and pose.heading == walker.pose.heading
-}
-
-// A claim about every ruler only covers those whose readings fit in 64 bits.
-spec fn fits(ruler: [Int]) -> Bool {
-  every each in ruler { Int.min_value() <= each <= Int.max_value() }
 }
 
 pub proof fn comes_back<Pen: Owned + Equal>(

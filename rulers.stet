@@ -23,6 +23,11 @@ pub spec fn is_ruler(ruler: [Int], divisions: Int) -> Bool {
   }
 }
 
+// A claim about every ruler only covers those whose readings fit in 64 bits.
+pub spec fn fits(ruler: [Int]) -> Bool {
+  every each in ruler { Int.min_value() <= each <= Int.max_value() }
+}
+
 pub spec fn readings(ruler: [Int], directions: [Direction]) -> Int {
   directions.sum(direction => reading(ruler, direction))
 }
@@ -34,6 +39,12 @@ pub spec fn measure(ruler: [Int], moves: [Move]) -> Int {
 pub spec fn truly_closes(moves: [Move], divisions: Int) -> Bool {
   every ruler: List<Int> {
     if is_ruler(ruler, divisions) { measure(ruler, moves) == 0 }
+  }
+}
+
+pub spec fn is_same_place(a: [Move], b: [Move], divisions: Int) -> Bool {
+  every ruler: List<Int> {
+    if is_ruler(ruler, divisions) { measure(ruler, a) == measure(ruler, b) }
   }
 }
 

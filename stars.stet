@@ -78,7 +78,7 @@ proof fn sides_differ(
 }
 
 // As many different numbers as there are below a limit are all of them, in some order.
-proof fn each_once(numbers: [Int], f: fn(Int) -> Int) {
+pub proof fn each_once(numbers: [Int], f: fn(Int) -> Int) {
   require numbers.all_distinct(number => number)
   require every number in numbers { 0 <= number < numbers.size }
   decreases numbers.size
@@ -148,4 +148,52 @@ pub proof fn polygon_closes(ruler: [Int], first: Int, sides: Int) {
       first.floor_div(ruler.size),
     )
   }
+}
+
+// Every so many sides of a regular polygon make a smaller one.
+pub proof fn closes_if_parts_do(ruler: [Int], first: Int, sides: Int, fewer: Int) {
+  require ruler.size >= 1, sides >= 1, fewer >= 1, ruler.size % sides == 0, sides % fewer == 0
+
+  spec (parts, turn) = (sides / fewer, ruler.size / sides)
+
+  require every part in 0..parts { polygon(ruler, first + part * turn, fewer) == 0 }
+
+  claim polygon(ruler, first, sides) == 0
+
+  prove ruler.size == parts * turn * fewer
+  prove ruler.size / fewer == parts * turn
+  star_in_parts(ruler, first, turn, parts, fewer)
+  prove every part in 0..parts { star(ruler, first + part * turn, parts * turn, fewer) == 0 } by {
+    prove polygon(ruler, first + part * turn, fewer) == 0
+  }
+}
+
+proof fn star_in_parts(ruler: [Int], first: Int, turn: Int, parts: Int, each: Int) {
+  require parts >= 0, each >= 0
+  claim star(ruler, first, turn, parts * each)
+    == range_list(0, parts).sum(part => star(ruler, first + part * turn, parts * turn, each))
+
+  if each > 0 {
+    star_in_parts(ruler, first, turn, parts, each - 1)
+    one_more_round(ruler, first, turn, parts, each - 1, parts)
+  }
+}
+
+proof fn one_more_round(ruler: [Int], first: Int, turn: Int, parts: Int, each: Int, done: Int) {
+  require parts >= 0, each >= 0, done >= 0
+  claim star(ruler, first, turn, parts * each + done) - star(ruler, first, turn, parts * each)
+    == range_list(0, done).sum(part => star(ruler, first + part * turn, parts * turn, each + 1))
+      - range_list(0, done).sum(part => star(ruler, first + part * turn, parts * turn, each))
+
+  if done > 0 {
+    one_more_round(ruler, first, turn, parts, each, done - 1)
+    one_more_side(ruler, first, turn, parts * each + done - 1)
+    one_more_side(ruler, first + (done - 1) * turn, parts * turn, each)
+  }
+}
+
+proof fn one_more_side(ruler: [Int], first: Int, turn: Int, sides: Int) {
+  require sides >= 0
+  claim star(ruler, first, turn, sides + 1)
+    == star(ruler, first, turn, sides) + reading(ruler, first + sides * turn)
 }
