@@ -1,6 +1,6 @@
 // The trail that a turtle leaves. It's kept as exact moves, and only rounded on the way out.
 
-import ./exact { Circle, Move, Position }
+import ./exact { Circle, Move, Position, equal_if_same_place }
 import ./ink { Ink }
 import ./plane { Bounds, Point, Projector, are_numbers }
 import ./rulers { is_ruler, measure, truly_closes }
@@ -99,7 +99,7 @@ pub fn Drawing.polylines(self) -> List<Polyline<Pen>> {
   claim result.size == @strokes.size
   claim every line in result { line.is_well_rounded() }
   claim every at in 0..result.size {
-    if result[at].is_closed { truly_closes(@strokes[at].moves, @circle.divisions) }
+    result[at].is_closed == truly_closes(@strokes[at].moves, @circle.divisions)
   }
 
   claim every ruler: List<Int>, chosen: Pen {
@@ -251,7 +251,9 @@ fn Stroke.polyline<Pen: Owned + Copy + Equal>(
   edit position: Position,
   edit projector: Projector,
 ) -> Polyline<Pen> {
-  claim if result.is_closed { truly_closes(@moves, circle.divisions) }
+  proved require @is_on(circle) and circle.is_standard(position.terms)
+  claim circle.is_standard(position.terms)
+  claim result.is_closed == truly_closes(@moves, circle.divisions)
   claim identical(result.pen, @pen) and result.points.size == @moves.size + 1
   claim result.is_well_rounded()
 
@@ -270,6 +272,7 @@ fn Stroke.polyline<Pen: Owned + Copy + Equal>(
     points.push(projector.point(position))
   }
 
+  proof equal_if_same_place(circle, position.terms, start.terms)
   bounds = plane.bounds_of(points)
   Polyline { pen: @pen, points, bounds, is_closed: position == start }
 }

@@ -67,6 +67,41 @@ pub proof fn comes_back<Pen: Owned + Equal>(
   }
 }
 
+// A ruler that sees the shift, turned back by the walker's heading, sees the walker drift.
+pub proof fn drifts_away<Pen: Owned + Equal>(
+  walker: Walker<Pen>,
+  ruler: [Int],
+  motif: [Command<Pen>],
+  pen: Pen,
+  shift: [Move],
+  times: Int,
+) {
+  spec facing = turned_ruler(ruler, -walker.pose.heading)
+
+  require is_ruler(ruler, ruler.size), fits(ruler), 0 <= walker.pose.heading < ruler.size
+  require has_effect(motif, pen, ruler.size, shift, 0), measure(ruler, shift) != 0, times >= 1
+
+  claim fits(facing) and is_ruler(facing, ruler.size)
+  claim not is_back_after(walker, facing, motif, times)
+
+  turning_keeps_a_ruler(ruler, -walker.pose.heading)
+  prove fits(facing)
+  repeated_effect(walker, facing, motif, pen, shift, 0, times)
+  prove every move in shift {
+    star(facing, move.direction + walker.pose.heading, 0, times)
+      == times * reading(ruler, move.direction)
+  } by {
+    turned_reading(ruler, -walker.pose.heading, move.direction + walker.pose.heading)
+  }
+
+  sum_scaled(
+    shift,
+    times,
+    move => move.steps * reading(ruler, move.direction),
+    move => move.steps * star(facing, move.direction + walker.pose.heading, 0, times),
+  )
+}
+
 // Each of the shift's moves is made once in each repetition, and so they make a star.
 spec fn stars_of(ruler: [Int], shift: [Move], heading: Int, turn: Int, times: Int) -> Int {
   shift.sum(move => move.steps * star(ruler, move.direction + heading, turn, times))

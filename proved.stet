@@ -5,12 +5,12 @@ import ./rulers { is_ruler }
 import ./trail { are_lines_of }
 import ./turtle { Command, Divisions, Polyline, State, Turtle }
 
-// A turtle is called closed only if the moves that led it there add up to nothing.
+// A turtle is called closed exactly when the moves that led it there add up to nothing.
 pub fn closes(divisions: Divisions, commands: [Command<Text>]) -> Bool {
   spec start = Walker<Text>.new("black", "black")
-  claim every ruler: List<Int> {
-    if succeeds and result and is_ruler(ruler, divisions) {
-      start.after(ruler, commands).pose.place == 0
+  claim if succeeds {
+    result == every ruler: List<Int> {
+      if is_ruler(ruler, divisions) { start.after(ruler, commands).pose.place == 0 }
     }
   }
 

@@ -7,11 +7,12 @@
 pub module
 
 import ./drawing
-import ./exact { Circle }
+import ./exact { Circle, equal_if_same_place }
 import ./meaning { Walker, grew_by, open_saves, pose_of }
-import ./motifs { comes_back, has_effect, is_back_after }
+import ./motifs { comes_back, drifts_away, has_effect, is_back_after }
 import ./plane
-import ./rulers { is_ruler }
+import ./rulers { fits, is_ruler, measure, truly_closes }
+import ./stars { turned_ruler }
 
 pub type Divisions = exact.Divisions
 pub type Direction = exact.Direction
@@ -114,6 +115,9 @@ pub fn Turtle.run(edit self, commands: [Command<Pen>], max_commands: Size? = non
 // Whether the turtle is exactly where it started, whichever way it faces.
 pub fn Turtle.is_closed(self) -> Bool {
   claim result == @state.position.terms.is_empty()
+  claim result == truly_closes(@state.position.terms, @circle.divisions) by {
+    equal_if_same_place(@circle, @state.position.terms, [])
+  }
 
   @state.position == Position.origin()
 }
@@ -138,15 +142,45 @@ pub fn Turtle.repetitions_to_close(self, motif: [Command<Pen>], max_commands: Si
     }
   }
 
+  claim every times: Int {
+    if succeeds and result is none and times >= 1 {
+      any ruler: List<Int> {
+        is_ruler(ruler, @circle.divisions)
+          and not is_back_after(@walker(ruler, @state.pen), ruler, motif, times)
+      }
+    }
+  }
+
   var scout = Turtle<Pen>.new(@circle.divisions, @state.pen)
   scout.run(motif, max_commands)
+  spec (shift, turn) = (scout.state.position.terms, scout.state.heading)
+  prove has_effect(motif, @state.pen, @circle.divisions, shift, turn)
 
   // A motif that turns is a rotation about some center, so the position comes back when the
   // heading does. One that doesn't turn is a shift.
-  if scout.state.heading == 0 and not scout.is_closed() { return none }
+  if scout.state.heading == 0 and not scout.is_closed() {
+    prove every ruler: List<Int>, times: Int {
+      if is_ruler(ruler, @circle.divisions) and measure(ruler, shift) != 0 and times >= 1 {
+        facing = turned_ruler(ruler, -@state.heading)
+        fits(facing)
+          and is_ruler(facing, @circle.divisions)
+          and not is_back_after(@walker(facing, @state.pen), facing, motif, times)
+      }
+    } by {
+      drifts_away(
+        @walker(turned_ruler(ruler, -@state.heading), @state.pen),
+        ruler,
+        motif,
+        @state.pen,
+        shift,
+        times,
+      )
+    }
+
+    return none
+  }
+
   times = @circle.turns_to_come_round(scout.state.heading)
-  spec (shift, turn) = (scout.state.position.terms, scout.state.heading)
-  prove has_effect(motif, @state.pen, @circle.divisions, shift, turn)
   prove every ruler: List<Int>, chosen: Pen {
     if is_ruler(ruler, @circle.divisions) {
       walker = @walker(ruler, chosen)
