@@ -1,9 +1,10 @@
 // Laws about several calls. This file is only here for its proofs, and users can't import it.
 
+import ./exact { max_divisions }
 import ./meaning { Walker, branch_is_undone, open_saves, pose_of }
-import ./rulers { is_ruler }
+import ./rulers { is_ruler, reading }
 import ./trail { are_lines_of }
-import ./turtle { Command, Divisions, Polyline, State, Turtle }
+import ./turtle { Command, Divisions, Polyline, State, Turtle, positions_agree }
 
 // A turtle is called closed exactly when the moves that led it there add up to nothing.
 pub fn closes(divisions: Divisions, commands: [Command<Text>]) -> Bool {
@@ -51,33 +52,51 @@ pub fn branch_in_a_list(
   before: [Command<Text>],
   commands: [Command<Text>],
 ) -> (State<Text>, State<Text>) {
-  claim every ruler: List<Int> {
-    if succeeds and open_saves(commands) == 0 and is_ruler(ruler, artist.divisions()) {
-      pose_of(ruler, result.0) == pose_of(ruler, result.1)
-    }
-  } by {
-    if open_saves(commands) == 0 {
-      branch_is_undone(artist.walker(ruler, artist.state.pen), ruler, before, commands)
-    }
-  }
+  claim if succeeds and open_saves(commands) == 0 { result.0 == result.1 }
 
   var without = copy artist, with_branch = copy artist
   without.run(before)
   with_branch.run(before + [:save] + commands + [:restore])
+  prove every ruler: List<Int> {
+    if open_saves(commands) == 0 and is_ruler(ruler, artist.divisions()) {
+      pose_of(ruler, without.state) == pose_of(ruler, with_branch.state)
+    }
+  } by {
+    branch_is_undone(artist.walker(ruler, "black"), ruler, before, commands)
+  }
+
+  proof positions_agree(without, with_branch)
+  proof there_is_a_ruler(artist.divisions())
   (without.state, with_branch.state)
 }
 
 // A turtle that repeats a motif as often as it's told is back where it was, and faces the same way.
 pub fn repeat_as_told(edit artist: Turtle<Text>, motif: List<Command<Text>>) {
-  claim every ruler: List<Int> {
-    if succeeds and is_ruler(ruler, artist.divisions()) {
-      (now, was) = (pose_of(ruler, artist.state), pose_of(ruler, old artist.state))
-      now.place == was.place and now.heading == was.heading
-    }
-  } by {
-    prove artist.walker(ruler, "black").pose == pose_of(ruler, artist.state)
+  claim if succeeds {
+    artist.state.position == old artist.state.position
+      and artist.state.heading == old artist.state.heading
   }
 
+  spec before = artist
   times = artist.repetitions_to_close(motif) else return
   artist.run([:repeat(times, motif)])
+  prove every ruler: List<Int> {
+    if is_ruler(ruler, artist.divisions()) {
+      (now, was) = (artist.walker(ruler, "black").pose, before.walker(ruler, "black").pose)
+      now.place == was.place and now.heading == was.heading
+    }
+  }
+
+  proof positions_agree(artist, before)
+  proof there_is_a_ruler(artist.divisions())
+}
+
+// A heading and a pen are the same by any ruler, so even one that reads 0 everywhere will do.
+proof fn there_is_a_ruler(divisions: Int) {
+  require 1 <= divisions <= max_divisions
+  claim any ruler: List<Int> { is_ruler(ruler, divisions) }
+
+  spec blank = range_list(0, divisions).map(_ => 0)
+  prove every direction: Int { reading(blank, direction) == 0 }
+  prove is_ruler(blank, divisions)
 }

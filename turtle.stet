@@ -11,7 +11,7 @@ import ./exact { Circle, equal_if_same_place }
 import ./meaning { Walker, grew_by, open_saves, pose_of }
 import ./motifs { comes_back, drifts_away, has_effect, is_back_after }
 import ./plane
-import ./rulers { fits, is_ruler, measure, truly_closes }
+import ./rulers { fits, is_ruler, is_same_place, measure, truly_closes }
 import ./stars { turned_ruler }
 
 pub type Divisions = exact.Divisions
@@ -298,4 +298,14 @@ spec fn Turtle.has_saved(self, before: Turtle<Pen>) -> Bool {
 
 spec fn Turtle.has_restored(self, before: Turtle<Pen>) -> Bool {
   identical(@saved + [@state], before.saved) and identical(@drawing, before.drawing)
+}
+
+// What the claims say by rulers therefore holds of the exact positions that users compare.
+internal proof fn positions_agree<Pen: Owned + Copy + Equal>(a: Turtle<Pen>, b: Turtle<Pen>) {
+  spec (here, there) = (a.state.position, b.state.position)
+  claim if a.circle == b.circle and is_same_place(here.terms, there.terms, a.divisions()) {
+    here == there
+  }
+
+  if a.circle == b.circle { equal_if_same_place(a.circle, here.terms, there.terms) }
 }
