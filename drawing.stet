@@ -125,13 +125,27 @@ pub fn Drawing.polylines(self) -> List<Polyline<Pen>> {
 // for the width of a pen.
 pub fn Drawing.bounds(self) -> Bounds? {
   claim (result is none) == @strokes.is_empty()
-  claim if result is some(bounds) and @polylines().all(line => are_numbers(line.points)) {
-    every line in @polylines() { bounds.holds(line.points) }
+  claim if @polylines() returns lines and result is some(bounds) { holds_lines(bounds, lines) }
+
+  lines = @polylines()
+  var total: Bounds? = none
+  for done, line in lines {
+    invariant if total is some(bounds) {
+      done > 0 and holds_lines(bounds, lines[..done])
+    } else {
+      done == 0
+    }
+
+    total = (total else line.bounds).union(line.bounds)
   }
 
-  var total: Bounds? = none
-  for line in @polylines() { total = (total else line.bounds).union(line.bounds) }
   total
+}
+
+spec fn holds_lines<Pen: Owned>(bounds: Bounds, lines: [Polyline<Pen>]) -> Bool {
+  if lines.all(line => are_numbers(line.points)) {
+    every line in lines { bounds.holds(line.points) }
+  }
 }
 
 // The same drawing, less each step that an equal pen had already drawn, in either direction. A move

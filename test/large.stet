@@ -19,6 +19,9 @@ fn check(
   artist.run(commands)
   found = (artist.is_closed(), count_moves(artist.drawing.without_retraces()))
   if found != expected { fail WrongAnswer { figure } }
+
+  bounds = artist.drawing.bounds() else fail WrongAnswer { figure }
+  if not bounds.contains(artist.point()) { fail WrongAnswer { figure } }
 }
 
 fn main() {
