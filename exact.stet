@@ -51,8 +51,9 @@ pub fn Circle.new(divisions: Divisions) -> Circle {
   while rest > 1 {
     invariant rest >= 1 and divisions % rest == 0 and candidate >= 2
     invariant are_factors_of(factors, divisions) and product(factors) * rest == divisions
+
+    // This is why a candidate that divides the rest is a prime.
     invariant has_no_divisor_below(rest, candidate)
-    invariant every factor in factors { rest % factor.prime != 0 }
 
     prime = if candidate * candidate > rest { rest } else { candidate }
     spec whole = rest
@@ -67,19 +68,13 @@ pub fn Circle.new(divisions: Divisions) -> Circle {
     var power = 1
     while rest % prime == 0 {
       invariant rest >= 1 and power >= 1 and power * rest == whole and is_power_of(power, prime)
-      invariant power == 1 or power % prime == 0
 
-      proof divides_in_turn(prime, rest, whole)
       proof next_power(power, prime)
       rest /= prime
       power *= prime
     }
 
     proof divisor_has_none_below(whole, rest, candidate)
-    prove has_no_divisor_below(rest, candidate + 1)
-    prove every factor in factors { rest % factor.prime != 0 } by {
-      divides_in_turn(factor.prime, rest, whole)
-    }
 
     proof if power > 1 {
       divides_in_turn(prime, power, whole)
@@ -202,15 +197,6 @@ fn Circle.other_sides(self, direction: Direction, sides: Divisions) -> List<Dire
 
   claim if direction < @divisions {
     are_other_sides(result, [direction], @divisions, @divisions / sides)
-  } by {
-    prove every i in 0..result.size {
-      is_other_side(result[i], direction, @divisions / sides)
-        and (result[i] == direction + (i + 1) * (@divisions / sides)
-          or result[i] == direction + (i + 1) * (@divisions / sides) - @divisions)
-        and 0 < (i + 1) * (@divisions / sides) < @divisions
-    } by {
-      turned_is_other_side(@divisions, sides, direction, i + 1)
-    }
   }
 
   List.filled_by(sides - 1, i => @turned(direction, (i + 1) * (@divisions / sides)))
@@ -253,14 +239,6 @@ internal fn Position.plus(self, other: Position, times: Int) -> Position {
     invariant at <= @terms.size and every ruler: List<Int> {
       measure(ruler, terms)
         == measure(ruler, @terms[..at]) + times * measure(ruler, other.terms[..done])
-    }
-
-    invariant every circle: Circle {
-      if circle.is_standard(@terms) and circle.is_standard(other.terms) {
-        circle.is_standard(terms)
-          and all_precede(terms, @terms[at..])
-          and all_precede(terms, other.terms[done..])
-      }
     }
 
     while at < @terms.size and @terms[at].direction < added.direction {

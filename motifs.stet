@@ -85,7 +85,6 @@ pub proof fn drifts_away<Pen: Owned + Equal>(
   claim not is_back_after(walker, facing, motif, times)
 
   turning_keeps_a_ruler(ruler, -walker.pose.heading)
-  prove fits(facing)
   repeated_effect(walker, facing, motif, pen, shift, 0, times)
   prove every move in shift {
     star(facing, move.direction + walker.pose.heading, 0, times)
@@ -226,11 +225,9 @@ proof fn follows_command<Pen: Owned + Equal>(
   spec turned = turned_ruler(ruler, start.heading)
   claim follows(walker.obeying(ruler, command), scout.obeying(turned, command), start, ruler.size)
 
-  turned_reading(ruler, start.heading, scout.pose.heading)
   prove scout.has_failed
     or reading(ruler, walker.pose.heading) == reading(turned, scout.pose.heading)
   if command is :repeat(times, body) { follows_repeat(walker, scout, start, ruler, body, times) }
-  cases command
 }
 
 proof fn follows_repeat<Pen: Owned + Equal>(

@@ -28,22 +28,12 @@ proof fn divides_gcd_times(divisor: Int, a: Int, b: Int, times: Int) {
   decreases b
   claim gcd(a, b) * times % divisor == 0
 
-  if b > 0 {
-    prove a % b * times == (a * times / divisor - a / b * (b * times / divisor)) * divisor
-    divides_gcd_times(divisor, b, a % b, times)
-  }
+  if b > 0 { divides_gcd_times(divisor, b, a % b, times) }
 }
 
 pub proof fn divides_in_turn(a: Int, b: Int, c: Int) {
   require a >= 1, b >= 1, b % a == 0, c % b == 0
   claim c % a == 0
-
-  prove c == c / b * (b / a) * a
-}
-
-pub proof fn prime_divides(power: Int, prime: Int, divisor: Int) {
-  require is_power_of(power, prime), divisor >= 2, power % divisor == 0
-  claim divisor % prime == 0
 }
 
 // Euclid's lemma, for a power that divides a product.
@@ -52,10 +42,7 @@ pub proof fn power_divides_other(power: Int, prime: Int, a: Int, b: Int) {
   claim b % power == 0
 
   divides_gcd_times(power, power, a, b)
-  if gcd(power, a) >= 2 {
-    prime_divides(power, prime, gcd(power, a))
-    divides_in_turn(prime, gcd(power, a), a)
-  }
+  if gcd(power, a) >= 2 { divides_in_turn(prime, gcd(power, a), a) }
 }
 
 // Euclid's lemma, for a product that has a power in it.
@@ -64,10 +51,7 @@ pub proof fn divides_past_power(power: Int, prime: Int, a: Int, b: Int) {
   claim b % a == 0
 
   divides_gcd_times(a, power, a, b)
-  if gcd(power, a) >= 2 {
-    prime_divides(power, prime, gcd(power, a))
-    divides_in_turn(prime, gcd(power, a), a)
-  }
+  if gcd(power, a) >= 2 { divides_in_turn(prime, gcd(power, a), a) }
 }
 
 pub proof fn next_power(power: Int, prime: Int) {
@@ -78,17 +62,12 @@ pub proof fn next_power(power: Int, prime: Int) {
     if power * prime % divisor == 0 { divisor % prime == 0 }
   } by {
     divides_past_power(prime, prime, divisor, power)
-    prime_divides(power, prime, divisor)
   }
 }
 
 pub proof fn least_divisor_is_prime(number: Int, least: Int) {
   require least >= 2, number % least == 0, has_no_divisor_below(number, least)
   claim is_prime(least)
-
-  prove every divisor in 2..least { least % divisor != 0 } by {
-    divides_in_turn(divisor, least, number)
-  }
 }
 
 pub proof fn prime_if_none_to_root(number: Int, limit: Int) {
@@ -97,8 +76,6 @@ pub proof fn prime_if_none_to_root(number: Int, limit: Int) {
 
   prove every divisor in 2..number { number % divisor != 0 } by {
     spec other = number / divisor
-    prove divisor >= limit and other * divisor == number
-    prove 2 <= other < limit
     prove number % other == 0
   }
 }
@@ -106,8 +83,4 @@ pub proof fn prime_if_none_to_root(number: Int, limit: Int) {
 pub proof fn divisor_has_none_below(number: Int, part: Int, limit: Int) {
   require part >= 1, number % part == 0, has_no_divisor_below(number, limit)
   claim has_no_divisor_below(part, limit)
-
-  prove every divisor in 2..limit { part % divisor != 0 } by {
-    divides_in_turn(divisor, part, number)
-  }
 }

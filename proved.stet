@@ -80,12 +80,6 @@ pub fn repeat_as_told(edit artist: Turtle<Text>, motif: List<Command<Text>>) {
   spec before = artist
   times = artist.repetitions_to_close(motif) else return
   artist.run([:repeat(times, motif)])
-  prove every ruler: List<Int> {
-    if is_ruler(ruler, artist.divisions()) {
-      (now, was) = (artist.walker(ruler, "black").pose, before.walker(ruler, "black").pose)
-      now.place == was.place and now.heading == was.heading
-    }
-  }
 
   proof positions_agree(artist, before)
   proof there_is_a_ruler(artist.divisions())

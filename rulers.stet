@@ -81,5 +81,4 @@ pub proof fn opposites_cancel(ruler: [Int], direction: Int) {
   claim reading(ruler, direction + ruler.size / 2) == -reading(ruler, direction)
 
   prove polygon(ruler, direction, 2) == 0
-  prove range_list(0, 2) == [0, 1]
 }

@@ -55,8 +55,6 @@ proof fn is_multiple_of_least(divisions: Int, turn: Int, sides: Int) {
     divisions % sides == 0,
     sides * turn % divisions == 0
   claim divisions / sides >= 1 and turn == turn / (divisions / sides) * (divisions / sides)
-
-  prove turn == sides * turn / divisions * (divisions / sides)
 }
 
 proof fn sides_differ(
@@ -87,7 +85,6 @@ pub proof fn each_once(numbers: [Int], f: fn(Int) -> Int) {
   pigeonhole_in_range(numbers, number => number, 0, numbers.size)
   if numbers.find_where(number => number == numbers.size - 1) is some(at) {
     each_once(numbers.without(at), f)
-    sum_without(numbers, at, f)
   }
 }
 
@@ -188,7 +185,6 @@ proof fn one_more_round(ruler: [Int], first: Int, turn: Int, parts: Int, each: I
   if done > 0 {
     one_more_round(ruler, first, turn, parts, each, done - 1)
     one_more_side(ruler, first, turn, parts * each + done - 1)
-    one_more_side(ruler, first + (done - 1) * turn, parts * turn, each)
   }
 }
 

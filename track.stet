@@ -23,10 +23,8 @@ pub fn Track.key(self) -> List<u8> {
     invariant key == bytes_of(@axis) + bytes_of_terms(@anchor.terms[..done])
 
     leb128.put_zigzag(edit key, term.direction)
-    prove Int(leb128.zigzag(term.direction)) == 2 * term.direction
     prove Int(leb128.zigzag(term.steps))
       == if term.steps >= 0 { 2 * term.steps } else { -2 * term.steps - 1 }
-    prove key == bytes_of(@axis) + bytes_of_terms(@anchor.terms[..done]) + bytes_of(term.direction)
     leb128.put_zigzag(edit key, term.steps)
     prove key
       == bytes_of(@axis)

@@ -92,10 +92,6 @@ pub proof fn counted_from_base(step: Step, base: Int, stride: Int, from: Int, to
   prove every number in min(from, to)..max(from, to) {
     step_at(base, stride, number) == step_at(base + from * stride, stride, number - from)
   }
-
-  prove every number in min(0, to - from)..max(0, to - from) {
-    step_at(base, stride, number + from) == step_at(base + from * stride, stride, number)
-  }
 }
 
 // Walking backward makes the same steps as turning round and walking forward.
@@ -104,9 +100,5 @@ pub proof fn counted_backward(step: Step, from: Int, stride: Int, steps: Int) {
 
   prove every number in min(0, steps)..max(0, steps) {
     step_at(from, stride, number) == step_at(from, -stride, -number - 1)
-  }
-
-  prove every number in min(0, -steps)..max(0, -steps) {
-    step_at(from, -stride, number) == step_at(from, stride, -number - 1)
   }
 }

@@ -154,6 +154,8 @@ pub fn Turtle.repetitions_to_close(self, motif: [Command<Pen>], max_commands: Si
   var scout = Turtle<Pen>.new(@circle.divisions, @state.pen)
   scout.run(motif, max_commands)
   spec (shift, turn) = (scout.state.position.terms, scout.state.heading)
+
+  // The one run tells all that there is to know about the motif.
   prove has_effect(motif, @state.pen, @circle.divisions, shift, turn)
 
   // A motif that turns is a rotation about some center, so the position comes back when the

@@ -46,9 +46,5 @@ proof fn is_next_factor(factors: [Factor], number: Int, prime: Int, power: Int, 
   if number / power % prime == 0 {
     power_divides_other(prime, prime, rest, product(factors))
     some_prime_divides(factors, number, prime)
-    divides_in_turn(prime, power, power * rest)
-    prove every factor in factors { prime % factor.prime != 0 } by {
-      divides_in_turn(factor.prime, prime, power * rest)
-    }
   }
 }

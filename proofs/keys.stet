@@ -20,8 +20,6 @@ proof fn terms_agree(a: [Move], b: [Move]) {
   require bytes_of_terms(a) == bytes_of_terms(b)
   claim a == b
 
-  if a.size > 0 { first_term_leads(a) }
-  if b.size > 0 { first_term_leads(b) }
   if a.size > 0 and b.size > 0 {
     (rest_a, rest_b) = (bytes_of_terms(a[1..]), bytes_of_terms(b[1..]))
     first_numbers_agree(
@@ -33,12 +31,6 @@ proof fn terms_agree(a: [Move], b: [Move]) {
     first_numbers_agree(a[0].steps, rest_a, b[0].steps, rest_b)
     terms_agree(a[1..], b[1..])
   }
-}
-
-proof fn first_term_leads(terms: [Move]) {
-  require terms.size > 0
-  claim bytes_of_terms(terms)
-    == bytes_of(terms[0].direction) + (bytes_of(terms[0].steps) + bytes_of_terms(terms[1..]))
 }
 
 proof fn first_numbers_agree(a: Int, rest_a: [u8], b: Int, rest_b: [u8]) {
@@ -57,11 +49,5 @@ proof fn encodings_agree(a: Int, rest_a: [u8], b: Int, rest_b: [u8]) {
   require a >= 0, b >= 0, leb128.encoding(a) + rest_a == leb128.encoding(b) + rest_b
   claim a == b and rest_a == rest_b
 
-  prove (leb128.encoding(a) + rest_a)[0] == (leb128.encoding(b) + rest_b)[0]
-
-  if a >= 128 and b >= 128 {
-    prove (leb128.encoding(a) + rest_a)[1..] == leb128.encoding(a / 128) + rest_a
-    prove (leb128.encoding(b) + rest_b)[1..] == leb128.encoding(b / 128) + rest_b
-    encodings_agree(a / 128, rest_a, b / 128, rest_b)
-  }
+  if a >= 128 and b >= 128 { encodings_agree(a / 128, rest_a, b / 128, rest_b) }
 }

@@ -18,12 +18,7 @@ proof fn own_remainder_changes(factor: Factor, divisions: Int, a: Int, b: Int) {
   spec (sides, unit, rest) = ((b - a) / turn, power / prime, divisions / power)
   turn_is_a_product(factor, divisions)
   prove 1 <= sides < prime
-  prove b - a == rest * (sides * unit)
-  prove 0 < sides * unit < power
-  if a % power == b % power {
-    prove rest * (sides * unit) == (b / power - a / power) * power
-    power_divides_other(power, prime, rest, sides * unit)
-  }
+  if a % power == b % power { power_divides_other(power, prime, rest, sides * unit) }
 }
 
 proof fn turn_is_a_product(factor: Factor, divisions: Int) {
@@ -34,8 +29,6 @@ proof fn turn_is_a_product(factor: Factor, divisions: Int) {
   claim unit >= 1 and rest >= 1 and factor.power == unit * factor.prime
   claim factor.turn(divisions) == unit * rest and divisions == factor.turn(divisions) * factor.prime
   claim factor.turn(divisions) % unit == 0
-
-  prove divisions == unit * rest * factor.prime
 }
 
 // The polygon's turn is a multiple of every other factor's power.
@@ -48,22 +41,6 @@ proof fn other_power_divides_turn(factors: [Factor], divisions: Int, own: Int, o
   two_divide_product(factors, min(own, other), max(own, other))
   turn_is_a_product(factors[own], divisions)
   prove divisions / factors[own].power == divisions / both * factors[other].power
-  divides_in_turn(
-    factors[other].power,
-    divisions / factors[own].power,
-    factors[own].turn(divisions),
-  )
-}
-
-proof fn one_divides_product(factors: [Factor], at: Int) {
-  require 0 <= at < factors.size
-  claim product(factors) % factors[at].power == 0
-
-  earlier = factors[..factors.size - 1]
-  if at < earlier.size {
-    one_divides_product(earlier, at)
-    divides_in_turn(factors[at].power, product(earlier), product(factors))
-  }
 }
 
 proof fn two_divide_product(factors: [Factor], first: Int, second: Int) {
@@ -71,22 +48,13 @@ proof fn two_divide_product(factors: [Factor], first: Int, second: Int) {
   claim product(factors) % (factors[first].power * factors[second].power) == 0
 
   earlier = factors[..factors.size - 1]
-  both = factors[first].power * factors[second].power
-  if second < earlier.size {
-    two_divide_product(earlier, first, second)
-    divides_in_turn(both, product(earlier), product(factors))
-  } else {
-    one_divides_product(earlier, first)
-    prove product(factors) == product(earlier) / factors[first].power * both
-  }
+  if second < earlier.size { two_divide_product(earlier, first, second) }
 }
 
 // Directions that differ by a multiple of a number have the same remainder by each of its divisors.
 proof fn same_remainder(a: Int, b: Int, number: Int, divisor: Int) {
   require a >= 0, b >= 0, number >= 1, divisor >= 1, number % divisor == 0, a % number == b % number
   claim a % divisor == b % divisor
-
-  prove a == b + (a / number - b / number) * (number / divisor) * divisor
 }
 
 // Whether two directions are different sides of a regular polygon that has this turn.
@@ -149,7 +117,6 @@ proof fn reduced_are_apart(circle: Circle, directions: [Direction], first: Direc
   claim are_on_different_polygons(directions, circle.factors[done].turn(circle.divisions))
 
   spec factor = circle.factors[done]
-  turn_is_a_product(factor, circle.divisions)
   prove every a in directions {
     every b in directions { not is_other_side(b, a, factor.turn(circle.divisions)) }
   } by {
@@ -196,18 +163,4 @@ proof fn other_sides_are_reduced(
     other_power_divides_turn(circle.factors, circle.divisions, done, at)
     same_remainder(side, each, turn, other.power)
   }
-}
-
-proof fn turned_is_other_side(divisions: Int, sides: Int, first: Int, count: Int) {
-  spec turn = divisions / sides
-  spec side = (first + count * turn) % divisions
-
-  require 0 <= first < divisions, 1 <= count < sides, divisions % sides == 0
-
-  claim is_other_side(side, first, turn)
-  claim side == first + count * turn or side == first + count * turn - divisions
-  claim 0 < count * turn < divisions
-
-  prove 0 < count * turn < divisions
-  prove side == first + count * turn or side == first + (count - sides) * turn
 }

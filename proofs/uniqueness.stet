@@ -13,7 +13,7 @@ pub proof fn equal_if_same_place(circle: Circle, a: [Move], b: [Move]) {
     } by {
       weights_make_a_ruler(circle, term.direction)
       ruler_picks_a_term(circle, a, term.direction)
-      ruler_picks_a_term(circle, b, term.direction)
+      ruler_picks_a_term(circle, b, term.direction)  // The same ruler measures both.
     }
 
     equal_if_same_steps(a, b)
@@ -43,20 +43,9 @@ proof fn equal_if_same_steps(a: [Move], b: [Move]) {
 
   claim a == b
 
-  if a.last() is some(last) {
-    no_steps_along(a[..a.size - 1], last.direction)
-    if b.all(term => term.direction < last.direction) { no_steps_along(b, last.direction) }
-  }
+  if a.last() is some(last) { no_steps_along(a[..a.size - 1], last.direction) }
 
-  if b.last() is some(last) {
-    no_steps_along(b[..b.size - 1], last.direction)
-    if a.all(term => term.direction < last.direction) { no_steps_along(a, last.direction) }
-  }
-
-  if a.size > 0 and b.size > 0 {
-    prove a[a.size - 1] == b[b.size - 1]
-    equal_if_same_steps(a[..a.size - 1], b[..b.size - 1])
-  }
+  if a.size > 0 and b.size > 0 { equal_if_same_steps(a[..a.size - 1], b[..b.size - 1]) }
 }
 
 proof fn ruler_picks_a_term(circle: Circle, terms: [Move], basic: Direction) {
@@ -67,8 +56,6 @@ proof fn ruler_picks_a_term(circle: Circle, terms: [Move], basic: Direction) {
     ruler_picks_a_term(circle, terms[..terms.size - 1], basic)
     reading_is_weight(circle, basic, last.direction)
     weight_of_basic(circle, circle.factors.size, basic, last.direction)
-    prove weight(circle.factors, basic, last.direction)
-      == if last.direction == basic { 1 } else { 0 }
   }
 }
 
@@ -85,15 +72,9 @@ proof fn weight_of_basic(circle: Circle, count: Int, basic: Direction, other: Di
     weight_of_basic(circle, count - 1, basic, other)
     splits_at_digit(last, basic)
     splits_at_digit(last, other)
-    prove last.weight(basic, other)
-        == if other % last.power == basic % last.power { 1 } else { 0 } by {
-      if other % last.power == basic % last.power {
-        weight_goes_by_remainder(last, basic, basic, other)
-      }
-    }
+    prove last.weight(basic, other) == if other % last.power == basic % last.power { 1 } else { 0 }
 
     start_divides_product(circle.factors, count)
-    prove product(factors) == product(earlier) * last.power
     remainders_combine(last, circle.divisions, product(earlier), basic, other)
   }
 }
@@ -105,7 +86,6 @@ proof fn start_divides_product(factors: [Factor], count: Int) {
   if count < factors.size {
     earlier = factors[..factors.size - 1]
     start_divides_product(earlier, count)
-    divides_in_turn(product(factors[..count]), product(earlier), product(factors))
   }
 }
 
@@ -121,11 +101,6 @@ proof fn remainders_combine(factor: Factor, divisions: Int, other: Int, a: Int, 
 
   claim (a % both == b % both) == (a % other == b % other and a % factor.power == b % factor.power)
 
-  if a % both == b % both {
-    same_remainder(a, b, both, other)
-    same_remainder(a, b, both, factor.power)
-  }
-
   if a % other == b % other and a % factor.power == b % factor.power {
     times = a / other - b / other
     prove divisions / factor.power == divisions / both * other
@@ -133,8 +108,6 @@ proof fn remainders_combine(factor: Factor, divisions: Int, other: Int, a: Int, 
       divides_in_turn(factor.prime, other, divisions / factor.power)
     }
 
-    prove other * times == (a / factor.power - b / factor.power) * factor.power
     power_divides_other(factor.power, factor.prime, other, times)
-    prove a == b + times / factor.power * both
   }
 }

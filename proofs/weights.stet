@@ -63,9 +63,6 @@ proof fn reading_is_weight(circle: Circle, basic: Int, direction: Int) {
   claim reading(circle.ruler_for(basic), direction) == weight(circle.factors, basic, direction)
 
   spec within = direction % circle.divisions
-  prove every factor in circle.factors { direction % factor.power == within % factor.power } by {
-    same_remainder(direction, within, circle.divisions, factor.power)
-  }
 
   weights_go_by_remainders(circle.factors, basic, direction, within)
 }
@@ -81,13 +78,7 @@ proof fn own_weights_cancel(factor: Factor, divisions: Int, basic: Int, first: I
   spec (prime, unit) = (factor.prime, factor.power / factor.prime)
   spec digits = range_list(0, prime).map(side => factor.digit(first + side * turn))
   turn_is_a_product(factor, divisions)
-  prove every side in 0..prime { (first + side * turn) % unit == first % unit } by {
-    same_remainder(first + side * turn, first, turn, unit)
-  }
-
-  prove every side in 0..prime { 0 <= digits[side] < prime } by {
-    splits_at_digit(factor, first + side * turn)
-  }
+  prove every side in 0..prime { (first + side * turn) % unit == first % unit }
 
   prove every later in 0..prime {
     every side in 0..later { digits[side] != digits[later] }
@@ -95,7 +86,6 @@ proof fn own_weights_cancel(factor: Factor, divisions: Int, basic: Int, first: I
     digits_differ(factor, divisions, first, side, later)
   }
 
-  splits_at_digit(factor, basic)
   each_once(digits, digit => digit_weight(prime, factor.digit(basic), digit))
   digit_weights_so_far(prime, factor.digit(basic), prime)
   if first % unit == basic % unit {
@@ -120,7 +110,6 @@ proof fn digits_differ(factor: Factor, divisions: Int, first: Int, side: Int, la
   claim factor.digit(a) != factor.digit(b)
 
   turn_is_a_product(factor, divisions)
-  prove b - a == (later - side) * turn
   own_remainder_changes(factor, divisions, a, b)
   same_remainder(a, b, turn, factor.power / factor.prime)
   splits_at_digit(factor, a)
@@ -136,8 +125,6 @@ proof fn splits_at_digit(factor: Factor, direction: Int) {
   claim direction % factor.power == factor.digit(direction) * unit + direction % unit
   claim (factor.digit(direction) == factor.prime - 1)
     == (direction % factor.power >= factor.power - unit)
-
-  same_remainder(direction, direction % factor.power, factor.power, unit)
 }
 
 proof fn digit_weights_so_far(prime: Int, basic: Int, count: Int) {
@@ -161,14 +148,12 @@ proof fn weights_cancel(circle: Circle, count: Int, own: Int, basic: Int, first:
   spec (all, earlier, last) =
     (circle.factors[..count], circle.factors[..count - 1], circle.factors[count - 1])
   spec sides = range_list(0, factor.prime)
-  turn_is_a_product(factor, circle.divisions)
   prove every side in 0..factor.prime {
     every at, other in circle.factors {
       at == own or (first + side * turn) % other.power == first % other.power
     }
   } by {
     other_power_divides_turn(circle.factors, circle.divisions, own, at)
-    same_remainder(first + side * turn, first, turn, other.power)
   }
 
   if own == count - 1 {
@@ -215,7 +200,6 @@ proof fn prime_polygon_closes(circle: Circle, own: Int, basic: Int, first: Int) 
   prove every side in 0..prime {
     reading(ruler, first + side * turn) == weight(circle.factors, basic, within + side * turn)
   } by {
-    full_turns_change_nothing(ruler, within + side * turn, first.floor_div(circle.divisions))
     reading_is_weight(circle, basic, within + side * turn)
   }
 }
