@@ -29,4 +29,6 @@
 - When a command fails, what the commands before it did stays done.
 - Moves with the pen up count toward the limit on travel, and a restore doesn't give any back.
 - Removing retraces can split a polyline, and the pieces of a closed one may be open.
+- A pen that isn't equal to itself, such as a NaN, gives each move its own polyline, and never
+  retraces.
 - Exact positions can be compared only between turtles with the same divisions.

@@ -52,12 +52,24 @@ A circle can have up to 2,097,152 divisions, a turtle can move 10^18 steps in al
 A million random moves in degrees take about a second to draw and round, and another two seconds and 700 MB to rid of retraces. A move costs more as the path uses more different directions, and removing retraces slows down if tens of thousands of different pens share one straight line.
 
 ## What's proved
-The proofs are about calls that return, and are checked for a few sample types of pen.
-- **A turtle is called closed only if the moves that led it there cancel exactly,** whatever turns, repeats and branches came between them. A polyline is called closed only if its own moves do. "Cancel" means that they add up to zero by every measure under which regular polygons do (rulers.stet). That such moves close in the plane is ordinary algebra, which isn't checked here.
-- **Restoring brings back exactly the position, heading and pen that were saved.** This covers any commands in between whose own saves and restores pair up, as must those in each repeat, and which run without a failure.
-- **On each straight line, a step counts as retraced exactly when an equal pen has drawn it before.** Working out which line a move is on, and joining what's left into polylines, are only tested.
-- **The number of repetitions for a given turn is the fewest that brings the heading back.** Finding a motif's turn, and whether its position comes back too, are only tested.
-- **The bounds of a list of points hold them all,** if none is NaN. The bounds of polylines and drawings are built from those, and are only tested.
+The proofs are about calls that return without a failure. They're checked for a few sample types of pen, one of which holds a float.
+
+They compare places by *rulers* (rulers.stet), which are all the ways to give each direction a whole number so that regular polygons add up to zero. That two places are the same in the plane exactly when every ruler agrees is known algebra, which isn't checked here.
+
+- **A run does what its commands say,** whatever lists and repeats they stand in. The position, the heading, the pen and the saved states end as they do in the short model in meaning.stet. The drawing gains just the moves that were made with the pen down, in order, each at its place and with its pen or an equal one.
+- **Restoring brings back exactly the position, heading and pen that were saved,** and whether the pen was down. That holds across runs, inside one list, and at any depth of repeats.
+- **A turtle is called closed exactly when the moves that led it there cancel,** for every division of the circle.
+- **The polylines share out the drawing's moves, in order.** Each has moves of one pen that join end to end, and one more point than moves. It's called closed exactly when those moves cancel, and then its last point is the same as its first.
+- **Removing retraces leaves each pen with just the steps that it drew,** as every ruler sees them. None is lost, added or handed to a pen that isn't equal. A version that removed nothing would pass this too. On each straight line, it's also proved that a step counts as retraced exactly when an equal pen has drawn it before, but that moves on one line are always recognized as such is only tested.
+- **A motif brings back the position and the heading after the repetitions that it's said to need, and no sooner,** from wherever the turtle stands. If the answer is none, no number of repetitions does.
+- **The bounds of a polyline or a drawing hold all of its points,** if none of those is NaN.
+
+proved.stet states several of these as laws about the calls that a user makes.
 
 ## What's only tested
-Besides the parts named above: that a figure which does close is called closed, that the right moves are drawn with the right pens, that points are where they should be, and when a run fails. Positions are compared with polynomial arithmetic that shares no code with the package, and whole drawings with a slow turtle that takes one step at a time. Overflow and indexes that aren't proved safe are checked at run time.
+- That the float points are where the exact positions are, and are never NaN, and that bounds are no larger than they have to be.
+- That no retrace is left, and that what's kept has its order and its direction.
+- That a polyline ends only at a gap or a change of pen.
+- When a run fails, and what it leaves behind. A turtle that refused every command would pass the proofs.
+
+Positions are compared with polynomial arithmetic that shares no code with the package. Whole drawings are compared with a slow turtle that takes one step at a time, in degrees and on other circles of up to 720 divisions, and so are repetitions, in degrees and on small circles. Overflow and indexes that aren't proved safe are checked at run time.
