@@ -4,7 +4,7 @@
 import math { tau }
 import random
 import ./cyclotomic { Polynomial, Ring }
-import ./turtle { Bounds, Command, Drawing, Point, Turtle }
+import ./turtle { Bounds, Command, Drawing, Point, Turtle, max_travel }
 
 type Color = red | blue
 
@@ -254,6 +254,41 @@ test "a square that's retraced backward is found at every tilt in degrees" {
     there: Command<Color> = :repeat(4, [:forward(1), :left(90)])
     back: Command<Color> = :repeat(4, [:forward(1), :right(90)])
     expect_runs_agree(degrees, [[:left(tilt), there, :left(90), back]])
+  }
+}
+
+fn scaled(commands: [Command<Color>], scale: Int) -> List<Command<Color>> {
+  commands.map(command => match command {
+    :forward(steps) => Command<Color>.forward(steps * scale)
+    :back(steps) => :back(steps * scale)
+    :repeat(times, body) => :repeat(times, scaled(body, scale))
+    else => command
+  })
+}
+
+// All that's known of the lines without their floats, which are coarse far from the origin.
+fn shapes(drawing: Drawing<Color>) -> List<(Color, Int, Bool)> {
+  drawing.polylines().map(line => (line.pen, Int(line.points.size), line.is_closed))
+}
+
+// The model is too slow to go far, but a figure's size and place can't change what it retraces.
+test "a huge figure that's far away in every direction loses the same retraces" (seed: u32) {
+  var rng = random.new(seed)
+  for divisions in [30, 105, 360] {
+    // With these saves, no restore can fail.
+    figure = [Command<Color>.repeat(40, [:save])] + random_figures(edit rng, divisions)
+    var near = Turtle<Color>.new(divisions, :red), far = Turtle<Color>.new(divisions, :red)
+    near.run(figure)
+
+    far.run([:pen_up])
+    for _ in 0..divisions {
+      far.run([:forward(rng.below(max_travel / 2 / divisions)), :left(1)])
+    }
+
+    far.run([:pen_down])
+    far.run(scaled(figure, max_travel / 2000))
+    expect shapes(far.drawing) == shapes(near.drawing)
+    expect shapes(far.drawing.without_retraces()) == shapes(near.drawing.without_retraces())
   }
 }
 
