@@ -25,6 +25,15 @@ test "a unit is never NaN, and is right on circles of any size" (
   expect (unit.x - angle.cos()).abs() < 1e-14 and (unit.y - angle.sin()).abs() < 1e-14
 }
 
+// A step just below the x axis has the most terms, and so the most rounding: 8 in seconds of arc,
+// 92,160 on the circle with the most prime factors, and two million on the largest prime.
+test "a step lands near its place on the finest circles" {
+  (divisions, tolerance) = each((1_296_000, 1e-14), (2_042_040, 1e-9), (2_097_143, 1e-7))
+  point = point_after(divisions, divisions - 1, 1_000_000)
+  angle = -tau / F64(divisions)
+  expect (point.x / 1e6 - angle.cos()).hypot(point.y / 1e6 - angle.sin()) < tolerance
+}
+
 test "steps along the axes give whole numbers" {
   quarter = each(1, 2, 3, 5, 15, 90, 324_000)
   expect point_after(4 * quarter, 0, 7) == Point { x: 7.0, y: 0.0 }
