@@ -156,3 +156,42 @@ proof fn saves_stay_in_repeat<Pen: Owned + Equal>(
     earlier_saves_stay(walker.repeating(ruler, body, times - 1), ruler, body)
   }
 }
+
+// A walker that has failed stays so, whatever comes after.
+pub proof fn fails_if_a_part_does<Pen: Owned + Equal>(
+  walker: Walker<Pen>,
+  ruler: [Int],
+  commands: [Command<Pen>],
+  size: Int,
+) {
+  require 0 <= size <= commands.size
+  claim if walker.after(ruler, commands[..size]).has_failed {
+    walker.after(ruler, commands).has_failed
+  }
+
+  if size < commands.size {
+    earlier = commands[..commands.size - 1]
+    fails_if_a_part_does(walker, ruler, earlier, size)
+    if commands[commands.size - 1] is :repeat(times, body) {
+      fails_if_a_pass_does(walker.after(ruler, earlier), ruler, body, 0, times)
+    }
+  }
+}
+
+pub proof fn fails_if_a_pass_does<Pen: Owned + Equal>(
+  walker: Walker<Pen>,
+  ruler: [Int],
+  body: [Command<Pen>],
+  done: Int,
+  times: Int,
+) {
+  require 0 <= done <= times
+  claim if walker.repeating(ruler, body, done).has_failed {
+    walker.repeating(ruler, body, times).has_failed
+  }
+
+  if done < times {
+    fails_if_a_pass_does(walker, ruler, body, done, times - 1)
+    fails_if_a_part_does(walker.repeating(ruler, body, times - 1), ruler, body, 0)
+  }
+}

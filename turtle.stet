@@ -6,9 +6,14 @@
 
 pub module
 
+import ./demands {
+  a_part_asks_no_more, are_within_limits, can_spend, depth_of, has_spent, travel_of, work_of,
+}
 import ./drawing
 import ./exact { Circle, equal_if_same_place }
-import ./meaning { Walker, grew_by, open_saves, pose_of }
+import ./meaning {
+  Walker, fails_if_a_part_does, fails_if_a_pass_does, grew_by, open_saves, pose_of,
+}
 import ./motifs { comes_back, drifts_away, has_effect, is_back_after }
 import ./plane
 import ./rulers { fits, is_ruler, is_same_place, measure, truly_closes }
@@ -83,7 +88,7 @@ pub type Turtle<Pen: Owned + Copy + Equal> {
 
 // The turtle starts at the origin and faces along the x axis, with its pen down.
 pub fn Turtle.new(divisions: Divisions, take pen: Pen) -> Turtle<Pen> {
-  claim result.divisions() == divisions
+  claim result.divisions() == divisions and result.traveled == 0
   claim every ruler: List<Int>, chosen: Pen {
     identical(result.walker(ruler, chosen), Walker<Pen>.new(pen, chosen))
   }
@@ -105,6 +110,17 @@ pub fn Turtle.run(edit self, commands: [Command<Pen>], max_commands: Size? = non
   claim every ruler: List<Int>, chosen: Pen {
     if succeeds and is_ruler(ruler, @circle.divisions) {
       identical(@walker(ruler, chosen), (old self).walker(ruler, chosen).after(ruler, commands))
+    }
+  }
+
+  claim if succeeds { @traveled == old @traveled + travel_of(commands) }
+
+  // A run is refused only at a limit, or if it would restore with nothing saved.
+  claim every ruler: List<Int>, chosen: Pen {
+    if is_ruler(ruler, @circle.divisions) {
+      succeeds
+        == (are_within_limits(commands, old @traveled, 0, max_commands)
+          and not (old self).walker(ruler, chosen).after(ruler, commands).has_failed)
     }
   }
 
@@ -148,6 +164,14 @@ pub fn Turtle.repetitions_to_close(self, motif: [Command<Pen>], max_commands: Si
         is_ruler(ruler, @circle.divisions)
           and not is_back_after(@walker(ruler, @state.pen), ruler, motif, times)
       }
+    }
+  }
+
+  claim every ruler: List<Int> {
+    if is_ruler(ruler, @circle.divisions) {
+      succeeds
+        == (are_within_limits(motif, 0, 0, max_commands)
+          and not Walker<Pen>.new(@state.pen, @state.pen).after(ruler, motif).has_failed)
     }
   }
 
@@ -198,6 +222,7 @@ pub fn Turtle.repetitions_to_close(self, motif: [Command<Pen>], max_commands: Si
 
 fn Turtle.run_nested(edit self, commands: [Command<Pen>], nesting: Int, edit budget: Size?)
     fails Problem {
+  proved require 0 <= nesting <= max_nesting
   claim @circle == old @circle
   claim if succeeds and open_saves(commands) is some(open) { grew_by(old @saved, @saved, open) }
   claim if succeeds and commands is [:save] { @has_saved(old self) }
@@ -208,13 +233,42 @@ fn Turtle.run_nested(edit self, commands: [Command<Pen>], nesting: Int, edit bud
     }
   }
 
-  for command in commands {
+  claim if succeeds {
+    @traveled == old @traveled + travel_of(commands)
+      and has_spent(old budget, budget, work_of(commands))
+      and nesting + depth_of(commands) <= max_nesting
+  }
+
+  claim every ruler: List<Int>, chosen: Pen {
+    if fails
+        and is_ruler(ruler, @circle.divisions)
+        and are_within_limits(commands, old @traveled, nesting, old budget) {
+      (old self).walker(ruler, chosen).after(ruler, commands).has_failed
+    }
+  }
+
+  for done, command in commands {
+    invariant @circle == old @circle and @traveled == old @traveled + travel_of(commands[..done])
+    invariant has_spent(old budget, budget, work_of(commands[..done]))
+    invariant nesting + depth_of(commands[..done]) <= max_nesting
+
+    proof a_part_asks_no_more(commands, done + 1)
+    prove every ruler: List<Int>, chosen: Pen {
+      walker = (old self).walker(ruler, chosen)
+      if walker.after(ruler, commands[..done + 1]).has_failed {
+        walker.after(ruler, commands).has_failed
+      }
+    } by {
+      fails_if_a_part_does((old self).walker(ruler, chosen), ruler, commands, done + 1)
+    }
+
     spend(edit budget)
     @obey(command, nesting, edit budget)
   }
 }
 
 fn Turtle.obey(edit self, command: Command<Pen>, nesting: Int, edit budget: Size?) fails Problem {
+  proved require 0 <= nesting <= max_nesting
   claim @circle == old @circle
   claim if succeeds {
     match command {
@@ -228,6 +282,23 @@ fn Turtle.obey(edit self, command: Command<Pen>, nesting: Int, edit budget: Size
   claim every ruler: List<Int>, chosen: Pen {
     if succeeds and is_ruler(ruler, @circle.divisions) {
       identical(@walker(ruler, chosen), (old self).walker(ruler, chosen).obeying(ruler, command))
+    }
+  }
+
+  claim if fails and command is not :repeat(_, _) { identical(self, old self) }
+  claim if succeeds {
+    @traveled == old @traveled + travel_of([command])
+      and has_spent(old budget, budget, work_of([command]) - 1)
+      and nesting + depth_of([command]) <= max_nesting
+  }
+
+  claim every ruler: List<Int>, chosen: Pen {
+    if fails
+        and is_ruler(ruler, @circle.divisions)
+        and old @traveled + travel_of([command]) <= max_travel
+        and nesting + depth_of([command]) <= max_nesting
+        and can_spend(old budget, work_of([command]) - 1) {
+      (old self).walker(ruler, chosen).obeying(ruler, command).has_failed
     }
   }
 
@@ -253,6 +324,19 @@ fn Turtle.obey(edit self, command: Command<Pen>, nesting: Int, edit budget: Size
           }
         }
 
+        invariant @traveled == old @traveled + done * travel_of(body)
+        invariant has_spent(old budget, budget, done * (1 + work_of(body)))
+        invariant done == 0 or nesting + 1 + depth_of(body) <= max_nesting
+
+        prove every ruler: List<Int>, chosen: Pen {
+          walker = (old self).walker(ruler, chosen)
+          if walker.repeating(ruler, body, done + 1).has_failed {
+            walker.repeating(ruler, body, times).has_failed
+          }
+        } by {
+          fails_if_a_pass_does((old self).walker(ruler, chosen), ruler, body, done + 1, times)
+        }
+
         spend(edit budget)
         @run_nested(body, nesting + 1, edit budget)
       }
@@ -271,6 +355,13 @@ fn Turtle.move(edit self, steps: Int, sign: Int) fails Problem {
     if succeeds and is_ruler(ruler, @circle.divisions) {
       identical(@walker(ruler, chosen), (old self).walker(ruler, chosen).moved(ruler, steps * sign))
     }
+  }
+
+  claim fails == (old @traveled + max(steps, -steps) > max_travel)
+  claim if fails {
+    identical(self, old self)
+  } else {
+    @traveled == old @traveled + max(steps, -steps)
   }
 
   room = max_travel - @traveled
