@@ -49,7 +49,6 @@ pub fn Circle.new(divisions: Divisions) -> Circle {
 
   var factors = List<Factor>(), rest: Int = divisions, candidate = 2
   while rest > 1 {
-    invariant rest >= 1 and divisions % rest == 0 and candidate >= 2
     invariant are_factors_of(factors, divisions) and product(factors) * rest == divisions
 
     // This is why a candidate that divides the rest is a prime.

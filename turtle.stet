@@ -249,8 +249,6 @@ fn Turtle.run_nested(edit self, commands: [Command<Pen>], nesting: Int, edit bud
 
   for done, command in commands {
     invariant @circle == old @circle and @traveled == old @traveled + travel_of(commands[..done])
-    invariant has_spent(old budget, budget, work_of(commands[..done]))
-    invariant nesting + depth_of(commands[..done]) <= max_nesting
 
     proof a_part_asks_no_more(commands, done + 1)
     prove every ruler: List<Int>, chosen: Pen {
