@@ -52,7 +52,7 @@ A circle can have up to 2,097,152 divisions, a turtle can move 10^18 steps in al
 A million random moves in degrees take about a second to draw and round, and another two seconds and 700 MB to rid of retraces. A move costs more as the path uses more different directions, and removing retraces slows down if tens of thousands of different pens share one straight line.
 
 ## What's proved
-The proofs are about calls that return without a failure. They're checked for a few sample types of pen, one of which holds a float.
+The proofs are about calls that don't panic, and all but the last are about those that succeed. They're checked for a few sample types of pen, one of which holds a float, and none of which has an `equals` of its own.
 
 They compare places by *rulers* (rulers.stet), which are all the ways to give each direction a whole number so that regular polygons add up to zero. That two places are the same in the plane exactly when every ruler agrees is known algebra, which isn't checked here.
 
@@ -60,9 +60,10 @@ They compare places by *rulers* (rulers.stet), which are all the ways to give ea
 - **Restoring brings back exactly the position, heading and pen that were saved,** and whether the pen was down. That holds across runs, inside one list, and at any depth of repeats.
 - **A turtle is called closed exactly when the moves that led it there cancel,** for every division of the circle.
 - **The polylines share out the drawing's moves, in order.** Each has moves of one pen that join end to end, and one more point than moves. It's called closed exactly when those moves cancel, and then its last point is the same as its first.
-- **Removing retraces leaves each pen with just the steps that it drew,** as every ruler sees them. None is lost, added or handed to a pen that isn't equal. A version that removed nothing would pass this too. On each straight line, it's also proved that a step counts as retraced exactly when an equal pen has drawn it before, but that moves on one line are always recognized as such is only tested.
+- **Removing retraces leaves each pen with just the steps that it drew,** as every ruler sees them. None is lost, added or handed to a pen that isn't equal. That any retrace is removed is only tested, since a version that removed nothing would pass this too.
 - **A motif brings back the position and the heading after the repetitions that it's said to need, and no sooner,** from wherever the turtle stands. If the answer is none, no number of repetitions does.
 - **The bounds of a polyline or a drawing hold all of its points,** if none of those is NaN.
+- **A run fails exactly when it would go past a limit, or restore with nothing saved.** The limits are those on travel, on nesting and on `max_commands`. The same goes for `repetitions_to_close`, which starts with no travel and no saves.
 
 proved.stet states several of these as laws about the calls that a user makes.
 
@@ -70,6 +71,6 @@ proved.stet states several of these as laws about the calls that a user makes.
 - That the float points are where the exact positions are, and are never NaN, and that bounds are no larger than they have to be.
 - That no retrace is left, and that what's kept has its order and its direction.
 - That a polyline ends only at a gap or a change of pen.
-- When a run fails, and what it leaves behind. A turtle that refused every command would pass the proofs.
+- Which `Problem` a run fails with, and what it leaves behind.
 
-Positions are compared with polynomial arithmetic that shares no code with the package. Whole drawings are compared with a slow turtle that takes one step at a time, in degrees and on other circles of up to 720 divisions, and so are repetitions, in degrees and on small circles. Overflow and indexes that aren't proved safe are checked at run time.
+Positions are compared with polynomial arithmetic that shares no code with the package. Whole drawings are compared with a slow turtle that takes one step at a time, in degrees and on other circles of up to 720 divisions, and so are repetitions, in degrees and on small circles. Huge figures far from the origin are compared with small ones at it. Overflow and indexes that aren't proved safe are checked at run time.

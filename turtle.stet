@@ -98,7 +98,8 @@ pub fn Turtle.new(divisions: Divisions, take pen: Pen) -> Turtle<Pen> {
   Turtle { circle, traveled: 0, saved: [], state, drawing: Drawing<Pen>.new(circle) }
 }
 
-// Carries out the commands in order. If one fails, the turtle stays as it was just before that one.
+// Carries out the commands in order. If one fails, the turtle stays as it was just before that one,
+// even if that's partway through a repeat.
 //
 // A few nested repeats can run for years, so set `max_commands` if someone else wrote them. A
 // command counts each time that it's reached, and so does each pass of a repeat.
