@@ -27,7 +27,7 @@ green: 2 points, 0.0 wide, closed: false
 demo/main.stet draws a snowflake, a rosette, a tree and a web of pentagons. Build it with `stet build demo/main.stet -o tmp/demo`, and run `tmp/demo > tmp/figures.svg`.
 
 ## Using it
-A turtle starts at (0, 0) and faces along the x axis, with its pen down. y grows upward. A pen is any value that can be copied and compared with `==`.
+A turtle starts at (0, 0) and faces along the x axis, with its pen down. y grows upward. A pen is any value that can be copied and compared with `==`, and pens that are equal count as one style.
 
 | Command | What it does |
 |-|-|
@@ -42,14 +42,17 @@ A turtle starts at (0, 0) and faces along the x axis, with its pen down. y grows
 | `artist.run(commands)` | Carries them out, and fails with a `Problem` at the first that it can't. If someone else wrote them, pass `max_commands` to limit the work. |
 | `artist.is_closed()` | Whether the turtle is exactly where it started. |
 | `artist.repetitions_to_close(motif)` | The fewest repetitions that bring back the position and the heading, or none if no number does. |
-| `artist.state`, `artist.point()` | The exact position, the heading and the pen, and the position as floats. |
+| `artist.state`, `artist.point()` | The exact position, the heading and the pen, and the position as floats. Only compare positions from turtles with the same divisions, since `==` can't tell the circles apart. |
 | `artist.drawing.polylines()` | The lines, each with its `pen`, `points`, `bounds` and `is_closed`. |
 | `artist.drawing.bounds()` | The rectangle around all the lines, or none if there are none. |
 | `artist.drawing.without_retraces()` | The drawing, less each step that an equal pen had already drawn, in either direction. |
 
 A circle can have up to 2,097,152 divisions, a turtle can move 10^18 steps in all, and repeats can nest 128 deep.
 
-A million random moves in degrees take about a second to draw and round, and another two seconds and 700 MB to rid of retraces. A move costs more as the path uses more different directions, and removing retraces slows down if tens of thousands of different pens share one straight line.
+A million random moves in degrees take about a second to draw and round, and another two seconds and 700 MB to rid of retraces. Three things cost much more:
+- **Many different directions.** A position has a number for each, so time grows with the moves times the directions, and so does the memory for removing retraces. For a polygon with 3,600 sides that's under 20 MB, but 36,000 sides take 1 GB, and 72,000 take 4 GB.
+- **Divisions with a large prime factor.** There, one step can need as many numbers as that prime, and each save copies them. At worst that's 32 MB for a command, whatever `max_commands` is, and a point can be off by a few parts in 10^8 of the steps moved. In degrees or seconds of arc, it's about 1 part in 10^15.
+- **Many different pens on one straight line.** Removing retraces compares each with the others, so 50,000 take a second, and 200,000 take half a minute.
 
 ## What's proved
 The proofs are about calls that don't panic, and all but the last are about those that succeed. They're checked for a few sample types of pen, one of which holds a float, and none of which has an `equals` of its own.
