@@ -1,21 +1,7 @@
 # Notes
 
 ## Open questions
-- **Which copy of a retraced step stays?** The first. So if a step is drawn in red, then in blue and
-  then in red again, red and blue both stay, but blue ends up on top.
-- **Does "back to its start" include the heading?** Here it does, since only then does the next
-  repetition go over the first. A closed triangle without its last turn takes 3 repetitions, not 1.
-- **Is every overlap a retrace?** Only one that repeats whole steps, so `forward(5), back(2)` loses
-  its last two. Two moves on one line that start an irrational distance apart, such as the square
-  root of 2, share no step, and both stay whole.
-- **How fine a curve has to be rid of retraces?** Memory grows with the moves times the directions
-  in use, so a polygon with 100,000 sides can exhaust it (README.md has figures). Positions that
-  share their parts would mend that, but the exact arithmetic and its proofs would be rewritten.
-- **Must a pen only have `==`?** Here it does, as the spec allows any type, so pens on one line are
-  compared in pairs. A second call, for pens that can be a map's key, would avoid that.
-- **Should positions on different circles be comparable?** Here `==` ignores the circle, so a step
-  at 1 degree equals one at 1 quarter turn. If a position held its divisions, those would differ,
-  but so would the same place on two circles, and `Position.origin()` would need an argument.
+None.
 
 ## Rules that must always hold
 1. A path is called closed only when it ends exactly where it starts, however small the gap.
@@ -25,6 +11,10 @@
 5. Removing retraced steps never lets one pen stand in for another.
 6. A motif is back at its start after the number of repetitions that I'm told, and no sooner.
 7. Every point of a polyline is inside its bounds.
+8. Arranging keeps every move exactly as often as it was drawn, at its exact place and with its pen,
+   and adds none.
+9. Arranging joins lines only at exactly the same place.
+10. In an arranged drawing, each pen is picked up once, and draws the fewest lines possible.
 
 ## Other rules
 - A polyline ends only where the next move that's drawn starts somewhere else or has another pen.
@@ -36,7 +26,22 @@
 - A motif can't restore a state that it didn't save.
 - When a command fails, what the commands before it did stays done, even inside a repeat.
 - Moves with the pen up count toward the limit on travel, and a restore doesn't give any back.
+- Back at its start includes the heading, so a closed triangle without its last turn takes 3
+  repetitions, not 1.
+- The first copy of a retraced step stays. So red, then blue, then red again leaves blue on top.
+- Only whole steps are retraced. Overlapping moves that share none both stay whole.
 - Removing retraces can split a polyline, and the pieces of a closed one may be open.
 - A pen that isn't equal to itself, such as a NaN, gives each move its own polyline, and never
-  retraces.
-- Where equal pens such as 0.0 and -0.0 share a polyline, it has the first of them.
+  retraces. Each of its moves counts as a pen of its own, in arranging and in the pen changes, and
+  naming it to go first does nothing.
+- Where equal pens such as 0.0 and -0.0 share a polyline, it has the first of them. After arranging,
+  all of their lines have the one that drew first, whichever was named.
+- Arranged pens come in the order that they first drew, after any that are named to go first. A
+  named pen that drew nothing, or is named again, is ignored.
+- Arranging may reorder moves, and reverse them unless direction is kept. It never cuts or merges
+  them, and two meet only where an end of one is exactly an end of the other.
+- An arranged pen's next line is the one that can be started nearest to the machine, which begins at
+  (0, 0) and stays put during a pen change. An open line starts at either end, or at its beginning
+  if direction is kept, and a closed one at any point. Ties go the same way every time.
+- Pen-up travel runs from (0, 0) to the first line, and between lines, with no trip home. Picking up
+  the first pen isn't a change.
