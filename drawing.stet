@@ -2,7 +2,7 @@
 
 import ./exact { Circle, Move, Position, equal_if_same_place }
 import ./ink { Ink }
-import ./plane { Bounds, Point, Projector, are_numbers }
+import ./plane { Bounds, Point, Projector, are_numbers, distance }
 import ./rulers { is_ruler, measure, truly_closes }
 import ./track { Run, Track, key_of, keys_differ, makes }
 import ./trail {
@@ -146,6 +146,25 @@ spec fn holds_lines<Pen: Owned>(bounds: Bounds, lines: [Polyline<Pen>]) -> Bool 
   if lines.all(line => are_numbers(line.points)) {
     every line in lines { bounds.holds(line.points) }
   }
+}
+
+// What it takes a machine to plot a drawing's lines in their order.
+pub data Cost {
+  lines: Int,
+  pen_changes: Int,  // Picking up the first pen isn't one.
+  travel: F64,  // In steps, with the pen up: from (0, 0) to the first line, and between the lines.
+}
+
+pub fn Drawing.cost(self) -> Cost {
+  lines = @polylines()
+  var pen_changes = 0, travel = 0.0, machine = Point { x: 0.0, y: 0.0 }
+  for at, line in lines {
+    if at > 0 and line.pen != lines[at - 1].pen { pen_changes += 1 }
+    travel += distance(machine, line.points[0])
+    machine = line.points[line.points.size - 1]
+  }
+
+  Cost { lines: lines.size, pen_changes, travel }
 }
 
 // The same drawing, less each step that an equal pen had already drawn, in either direction. A move

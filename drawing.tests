@@ -48,3 +48,24 @@ test "bounds cover what's drawn, which needn't include the origin" {
   expect drawing.polylines().map(line => (line.bounds.width(), line.bounds.height()))
     == [(3.0, 0.0), (0.0, 1.0)]
 }
+
+test "an empty drawing costs nothing" {
+  expect Drawing<Text>.new(square).cost() == Cost { lines: 0, pen_changes: 0, travel: 0.0 }
+}
+
+test "the cost has the trip to the first line but none home, and each change back to a pen" {
+  var drawing = Drawing<Text>.new(square)
+  drawing.add("red", at(3, 4), east(2))
+  drawing.add("red", at(5, 4), north(1))
+  expect drawing.cost() == Cost { lines: 1, pen_changes: 0, travel: 5.0 }
+  drawing.add("red", at(0, -7), east(1))
+  drawing.add("blue", at(1, -7), east(1))
+  drawing.add("red", at(2, -6), east(1))
+  expect drawing.cost() == Cost { lines: 4, pen_changes: 2, travel: 5.0 + 13.0 + 0.0 + 1.0 }
+}
+
+test "a pen that isn't equal to itself is changed for each move, and equal pens aren't" {
+  var drawing = Drawing<F64>.new(square)
+  for y, pen in [0.0, -0.0, 0.0 / 0.0, 0.0 / 0.0] { drawing.add(pen, at(0, y), east(1)) }
+  expect drawing.cost().pen_changes == 2
+}

@@ -6,6 +6,12 @@ import ./exact { Direction, Divisions, Move, Position }
 // One step is one unit. x grows to the right, and y grows upward.
 pub data Point { x: F64, y: F64 }
 
+// The straight distance between two points.
+pub fn distance(a: Point, b: Point) -> F64 {
+  (across, up) = (a.x - b.x, a.y - b.y)
+  (across * across + up * up).sqrt()
+}
+
 // A rectangle, by its lower left and upper right corners.
 pub data Bounds { min: Point, max: Point }
 
