@@ -1,0 +1,127 @@
+// Hands out points one at a time, always the nearest that's left. It's a k-d tree, which halves the
+// rectangle around its points until all that are in one part are equal.
+
+import ./plane { Bounds, Point, bounds_of, distance }
+
+pub type Finder {
+  numbers: List<Size>,  // The points' numbers, with those of each leaf side by side.
+  nodes: List<Node>,    // The root is first.
+}
+
+type Node {
+  parent: Size?,
+  contents: Contents,
+  bounds: Bounds?,  // Around the points that are left, or none if they've all been taken.
+  last_search: Search? = none,
+}
+
+// A leaf has the numbers from one index up to another.
+type Contents = leaf(Size, Size) | halves(Size, Size)
+
+// A node had no point nearer to `from` than this, and taking points can't change that. If many
+// lines end in one place, as spokes do, it saves looking all round that place again for each.
+data Search { from: Point, at_least: F64 }
+
+data Best { leaf: Size?, distance: F64 }
+
+// The points are numbered from 0, in this order.
+pub fn Finder.new(take points: List<Point>) -> Finder {
+  var finder = Finder { numbers: List.filled_by(points.size, number => number), nodes: [] }
+  if not points.is_empty() { _ = finder.add_node(none, edit points, 0, points.size) }
+  finder
+}
+
+// Makes a node for the points from `start` up to `end`, and keeps them in step with their numbers.
+fn Finder.add_node(edit self, parent: Size?, edit points: [Point], start: Size, end: Size) -> Size {
+  node = @nodes.size
+  bounds = bounds_of(points[start..end])
+  @nodes.push(Node { parent, contents: :leaf(start, end), bounds })
+  if bounds.min == bounds.max { return node }
+
+  var middle = start
+  for at in start..end {
+    if is_in_lower_half(points[at], bounds) {
+      points.swap(at, middle)
+      @numbers.swap(at, middle)
+      middle += 1
+    }
+  }
+
+  lower = @add_node(node, edit points, start, middle)
+  upper = @add_node(node, edit points, middle, end)
+  @nodes[node].contents = :halves(lower, upper)
+  node
+}
+
+// Cuts across the longer side. The halfway mark may be rounded to either edge, and even then each
+// half gets the points on its own edge.
+fn is_in_lower_half(point: Point, bounds: Bounds) -> Bool {
+  (value, low, high) = if bounds.width() > bounds.height() {
+    (point.x, bounds.min.x, bounds.max.x)
+  } else {
+    (point.y, bounds.min.y, bounds.max.y)
+  }
+
+  value == low or value < (low + high) / 2.0
+}
+
+// Removes a point that's nearest to `from`, and returns its number, or none if no point is left.
+pub fn Finder.take_nearest(edit self, from: Point) -> Size? {
+  if @nodes.is_empty() { return none }
+  var best = Best { leaf: none, distance: F64.infinity() }
+  _ = @search(0, from, @nodes[0].least_distance(from), edit best)
+  @take_from(try best.leaf)
+}
+
+// None of the node's points is nearer than this. For a leaf, it's exact.
+fn Node.least_distance(self, from: Point) -> F64 {
+  bounds = @bounds else return F64.infinity()
+  if @last_search is some(search) and search.from == from { return search.at_least }
+  x = from.x.clamp(bounds.min.x, bounds.max.x)
+  y = from.y.clamp(bounds.min.y, bounds.max.y)
+  distance(from, Point { x, y })
+}
+
+// Looks for a better leaf in a node with this least distance, and returns what's then known of
+// that.
+fn Finder.search(edit self, node: Size, from: Point, at_least: F64, edit best: Best) -> F64 {
+  if at_least >= best.distance { return at_least }
+  :halves(lower, upper) = @nodes[node].contents else {
+    best = Best { leaf: node, distance: at_least }
+    return at_least
+  }
+
+  var near = (lower, @nodes[lower].least_distance(from))
+  var far = (upper, @nodes[upper].least_distance(from))
+  if far.1 < near.1 { swap(edit near, edit far) }
+  in_near = @search(near.0, from, near.1, edit best)
+  in_far = @search(far.0, from, far.1, edit best)
+  @nodes[node].last_search = Search { from, at_least: min(in_near, in_far) }
+  min(in_near, in_far)
+}
+
+fn Finder.take_from(edit self, leaf: Size) -> Size {
+  :leaf(start, end) = @nodes[leaf].contents else panic("a search ends at a leaf")
+  @nodes[leaf].contents = :leaf(start + 1, end)
+  if start + 1 == end {
+    @nodes[leaf].bounds = none
+    @shrink_above(leaf)
+  }
+
+  @numbers[start]
+}
+
+fn Finder.shrink_above(edit self, leaf: Size) {
+  var node = leaf
+  while @nodes[node].parent is some(parent) {
+    :halves(lower, upper) = @nodes[parent].contents else panic("a parent has two halves")
+    bounds = match (@nodes[lower].bounds, @nodes[upper].bounds) {
+      (some(one), some(other)) => some(one.union(other))
+      (one, other) => one else other
+    }
+
+    if bounds == @nodes[parent].bounds { return }
+    @nodes[parent].bounds = bounds
+    node = parent
+  }
+}

@@ -1,0 +1,47 @@
+import random
+
+// Asks from each place in turn until no point is left, and compares with a search of them all.
+fn expect_nearest(points: [Point], places: [Point]) {
+  var finder = Finder.new(points), left = List.filled_by(points.size, number => number)
+  for turn in 0..points.size {
+    from = places[turn % places.size]
+    number = finder.take_nearest(from) else panic("a point is left")
+    expect left.all(other => distance(from, points[number]) <= distance(from, points[other]))
+    _ = left.remove(left.find(number) else panic("a point is taken only once"))
+  }
+
+  expect finder.take_nearest(places[0]) is none
+}
+
+fn random_points(edit rng: random.Rng, count: Int, side: Int) -> List<Point> {
+  List.filled_by(count, _ => {
+    Point { x: F64(rng.below(side) - side / 2), y: F64(rng.below(side) - side / 2) }
+  })
+}
+
+test "the nearest point is taken, among many that tie or are equal" (seed: u32) {
+  var rng = random.new(seed)
+  for side in [1, 3, 12, 1_000_000] {
+    points = random_points(edit rng, rng.below(100), side)
+
+    // With few places, it often asks again from the same one.
+    places = random_points(edit rng, 1 + rng.below(4), 2 * side)
+    expect_nearest(points, List.filled_by(20, _ => places[rng.below(places.size)]))
+    expect_nearest(points, random_points(edit rng, 100, 2 * side))
+  }
+}
+
+test "points that are one float apart are told apart" {
+  first = each(1.0, 1.0 + F64.epsilon(), -3.0, 1e18)
+  points = List.filled_by(5, i => Point { x: F64.from_bits(first.bits() + u64(i)), y: 0.0 })
+  expect_nearest(points, [points[2], points[4], points[0]])
+}
+
+test "points of every size are found" {
+  points = List.filled_by(240, i => {
+    size = 2.0.powi(i / 2 - 60)
+    if i % 2 == 0 { Point { x: size, y: -0.0 } } else { Point { x: 0.0, y: size } }
+  })
+
+  expect_nearest(points, [Point { x: 0.0, y: 0.0 }, Point { x: 1e18, y: -1.0 }])
+}
