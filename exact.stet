@@ -216,6 +216,9 @@ pub fn Circle.moved(self, start: Position, move: Move) -> Position {
 
 pub fn Position.origin() -> Position { Position { terms: [] } }
 
+// The terms have to be those of a position.
+internal fn Position.of_terms(take terms: List<Move>) -> Position { Position { terms } }
+
 internal fn Position.steps_in(self, direction: Direction) -> Int {
   @terms.first_where(term => term.direction == direction)?.steps else 0
 }

@@ -5,6 +5,7 @@ part proofs/keys
 import leb128
 import ./coverage { Span }
 import ./exact { Circle, Direction, Move, Position }
+import ./packing { bytes_of, bytes_of_terms, put_terms }
 import ./rulers { is_ruler, measure, opposites_cancel, reading }
 import ./trail { Step, counted_backward, counted_from_base, is_among, step_at }
 
@@ -19,20 +20,7 @@ pub fn Track.key(self) -> List<u8> {
 
   var key = List<u8>()
   leb128.put_zigzag(edit key, @axis)
-  for done, term in @anchor.terms {
-    invariant key == bytes_of(@axis) + bytes_of_terms(@anchor.terms[..done])
-
-    leb128.put_zigzag(edit key, term.direction)
-    prove Int(leb128.zigzag(term.steps))
-      == if term.steps >= 0 { 2 * term.steps } else { -2 * term.steps - 1 }
-    leb128.put_zigzag(edit key, term.steps)
-    prove key
-      == bytes_of(@axis)
-        + bytes_of_terms(@anchor.terms[..done])
-        + bytes_of(term.direction)
-        + bytes_of(term.steps)
-  }
-
+  put_terms(edit key, @anchor.terms)
   key
 }
 
@@ -157,12 +145,4 @@ fn Track.move_between(self, circle: Circle, from: Int, to: Int) -> (Position, Mo
 
 pub spec fn key_of(track: Track) -> List<u8> {
   bytes_of(track.axis) + bytes_of_terms(track.anchor.terms)
-}
-
-spec fn bytes_of(number: Int) -> List<u8> {
-  leb128.encoding(if number >= 0 { 2 * number } else { -2 * number - 1 })
-}
-
-spec fn bytes_of_terms(terms: [Move]) -> List<u8> {
-  terms.flat_map(term => bytes_of(term.direction) + bytes_of(term.steps))
 }
