@@ -1,5 +1,6 @@
 // The trail that a turtle leaves. It's kept as exact moves, and only rounded on the way out.
 
+import ./batch { Batch }
 import ./exact { Circle, Move, Position, equal_if_same_place }
 import ./ink { Ink }
 import ./plane { Bounds, Point, Projector, are_numbers, distance }
@@ -275,6 +276,41 @@ spec fn Drawing.shows(self, ruler: [Int], chosen: Pen, ink: Ink<Pen>) -> Bool {
       draws(@trail(ruler, chosen), track.step(ruler, number))
     }
   }
+}
+
+// The same moves, in an order that saves a machine's time. Each pen is picked up once, and draws
+// the fewest lines possible, always going on to the one that can be started nearest.
+//
+// The pens in `first` come first, in that order, and then the rest in the order that they first
+// drew. Moves may be reversed, unless `keep_direction` is set.
+pub fn Drawing.arranged(self, first: [Pen] = [], keep_direction: Bool = false) -> Drawing<Pen> {
+  var batches = @batches()
+  batches.sort_by(batch => first.find_where(pen => pen == batch.pen) else first.size)
+
+  var arranged = Drawing<Pen>.new(@circle), projector = Projector.new(@circle.divisions)
+  var machine = Point { x: 0.0, y: 0.0 }
+  for batch in batches {
+    for leg in batch.route(keep_direction, edit projector, edit machine) {
+      (start, move) = batch.move_along(@circle, leg)
+      arranged.add(batch.pen, start, move)
+    }
+  }
+
+  arranged
+}
+
+// A batch for each pen, in the order that they first drew. A pen that isn't equal to itself gets
+// one for each stroke, and its strokes are single moves.
+fn Drawing.batches(self) -> List<Batch<Pen>> {
+  var batches = List<Batch<Pen>>(), position = Position.origin()
+  for stroke in @strokes {
+    at = batches.find_where(batch => batch.pen == stroke.pen) else batches.size
+    if at == batches.size { batches.push(Batch.new(stroke.pen)) }
+    position = position.plus(stroke.jump, 1)
+    batches[at].add(@circle, edit position, stroke.moves)
+  }
+
+  batches
 }
 
 // Takes `position` from the end of the stroke before this one to the end of this one.
