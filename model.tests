@@ -6,7 +6,7 @@ import random
 import ./cyclotomic { Polynomial, Ring }
 import ./turtle { Bounds, Command, Drawing, Point, Turtle, max_travel }
 
-type Color = red | blue
+pub type Color = red | blue
 
 data Place { exact: Polynomial, x: F64, y: F64 }
 data Step { color: Color, from: Place, to: Place }
@@ -128,7 +128,7 @@ fn tightest(points: [Point]) -> Bounds {
 }
 
 // With short moves and few directions, paths often close and run over themselves.
-fn random_commands(edit rng: random.Rng, divisions: Int, depth: Int) -> List<Command<Color>> {
+pub fn random_commands(edit rng: random.Rng, divisions: Int, depth: Int) -> List<Command<Color>> {
   List.filled_by(rng.below(4 + 4 * depth), _ => match rng.below(if depth > 0 { 20 } else { 16 }) {
     0..=3 => Command<Color>.forward(rng.below(7) - 2)
     4..=5 => :back(rng.below(4))
@@ -145,7 +145,7 @@ fn random_commands(edit rng: random.Rng, divisions: Int, depth: Int) -> List<Com
 
 // On a fine circle, random turns almost never close or retrace. So these are figures that do, each
 // at its own tilt: polygons and stars, some a side short or over, and moves there and back.
-fn random_figures(edit rng: random.Rng, divisions: Int) -> List<Command<Color>> {
+pub fn random_figures(edit rng: random.Rng, divisions: Int) -> List<Command<Color>> {
   side_counts = List.filled_by(11, i => i + 2).filter(sides => divisions % sides == 0)
   var commands = List<Command<Color>>()
   for _ in 0..8 {
@@ -257,7 +257,7 @@ test "a square that's retraced backward is found at every tilt in degrees" {
   }
 }
 
-fn scaled(commands: [Command<Color>], scale: Int) -> List<Command<Color>> {
+pub fn scaled(commands: [Command<Color>], scale: Int) -> List<Command<Color>> {
   commands.map(command => match command {
     :forward(steps) => Command<Color>.forward(steps * scale)
     :back(steps) => :back(steps * scale)
