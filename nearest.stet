@@ -1,7 +1,8 @@
 // Hands out points one at a time, always the nearest that's left. It's a k-d tree, which halves the
 // rectangle around its points until all that are in one part are equal.
 
-import ./plane { Bounds, Point, bounds_of, distance }
+import ./plane { Bounds, Point, bounds_of }
+import ./slanted { Slanted }
 
 pub type Finder {
   numbers: List<Size>,  // The points' numbers, with those of each leaf side by side.
@@ -12,6 +13,7 @@ type Node {
   parent: Size?,
   contents: Contents,
   bounds: Bounds?,  // Around the points that are left, or none if they've all been taken.
+  slanted: Box<Slanted>? = none,  // Around all the points that it began with, if those were many.
   last_search: Search? = none,
 }
 
@@ -21,6 +23,9 @@ type Contents = leaf(Size, Size) | halves(Size, Size)
 // A node had no point nearer to `from` than this, and taking points can't change that. If many
 // lines end in one place, as spokes do, it saves looking all round that place again for each.
 data Search { from: Point, at_least: F64 }
+
+// With fewer points, it's as quick to look at each as to fit a slanted rectangle.
+const many_points = 16
 
 data Best { leaf: Size?, distance: F64 }
 
@@ -38,6 +43,10 @@ fn Finder.add_node(edit self, parent: Size?, edit points: [Point], start: Size, 
   @nodes.push(Node { parent, contents: :leaf(start, end), bounds })
   if bounds.min == bounds.max { return node }
 
+  if end - start >= many_points {
+    @nodes[node].slanted = Box.of(slanted_around(points[start..end], bounds))
+  }
+
   var middle = start
   for at in start..end {
     if is_in_lower_half(points[at], bounds) {
@@ -53,16 +62,23 @@ fn Finder.add_node(edit self, parent: Size?, edit points: [Point], start: Size, 
   node
 }
 
-// Cuts across the longer side. The halfway mark may be rounded to either edge, and even then each
-// half gets the points on its own edge.
-fn is_in_lower_half(point: Point, bounds: Bounds) -> Bool {
-  (value, low, high) = if bounds.width() > bounds.height() {
-    (point.x, bounds.min.x, bounds.max.x)
-  } else {
-    (point.y, bounds.min.y, bounds.max.y)
-  }
+// Where a point is along the longer side of a rectangle.
+fn lengthwise(point: Point, bounds: Bounds) -> F64 {
+  if bounds.width() > bounds.height() { point.x } else { point.y }
+}
 
-  value == low or value < (low + high) / 2.0
+// The halfway mark may be rounded to either edge, and even then each half gets the points on its
+// own edge.
+fn is_in_lower_half(point: Point, bounds: Bounds) -> Bool {
+  (low, high) = (lengthwise(bounds.min, bounds), lengthwise(bounds.max, bounds))
+  place = lengthwise(point, bounds)
+  place == low or place < (low + high) / 2.0
+}
+
+fn slanted_around(points: [Point], bounds: Bounds) -> Slanted {
+  from = points.min_by(point => lengthwise(point, bounds)) else panic("a node has points")
+  to = points.max_by(point => lengthwise(point, bounds)) else panic("a node has points")
+  Slanted.around(points, from, to)
 }
 
 // Removes a point that's nearest to `from`, and returns its number, or none if no point is left.
@@ -77,9 +93,8 @@ pub fn Finder.take_nearest(edit self, from: Point) -> Size? {
 fn Node.least_distance(self, from: Point) -> F64 {
   bounds = @bounds else return F64.infinity()
   if @last_search is some(search) and search.from == from { return search.at_least }
-  x = from.x.clamp(bounds.min.x, bounds.max.x)
-  y = from.y.clamp(bounds.min.y, bounds.max.y)
-  distance(from, Point { x, y })
+  upright = bounds.distance_from(from)
+  if @slanted is some(slanted) { max(upright, slanted.least_distance(from)) } else { upright }
 }
 
 // Looks for a better leaf in a node with this least distance, and returns what's then known of

@@ -1,4 +1,5 @@
 import random
+import ./plane { distance }
 
 // Asks from each place in turn until no point is left, and compares with a search of them all.
 fn expect_nearest(points: [Point], places: [Point]) {
@@ -44,4 +45,17 @@ test "points of every size are found" {
   })
 
   expect_nearest(points, [Point { x: 0.0, y: 0.0 }, Point { x: 1e18, y: -1.0 }])
+}
+
+// From there, the nearest few differ only in their last digits, if at all.
+test "the nearest point of a slanted row is found from far away" (seed: u32) {
+  var rng = random.new(seed)
+  (angle, offset) = (7.0 * rng.float(), 10.0.powi(rng.below(15)))
+  at = List.filled_by(80, i => offset + F64(i))
+  away = 10.0.powi(rng.below(12))
+  row = at.map(place => Point { x: place * angle.cos(), y: place * angle.sin() })
+  var places =
+    row.map(point => Point { x: point.x + away * angle.sin(), y: point.y - away * angle.cos() })
+  rng.shuffle(edit places)
+  expect_nearest(row, places)
 }

@@ -24,6 +24,11 @@ pub fn Bounds.contains(self, point: Point) -> Bool {
   @min.x <= point.x <= @max.x and @min.y <= point.y <= @max.y
 }
 
+// The distance to the nearest point of the rectangle, which is 0 from inside it.
+internal fn Bounds.distance_from(self, from: Point) -> F64 {
+  distance(from, Point { x: from.x.clamp(@min.x, @max.x), y: from.y.clamp(@min.y, @max.y) })
+}
+
 // The smallest rectangle that holds both.
 pub fn Bounds.union(self, other: Bounds) -> Bounds {
   Bounds {
