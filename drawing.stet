@@ -304,13 +304,18 @@ pub fn Drawing.arranged(self, first: [Pen] = [], keep_direction: Bool = false) -
 fn Drawing.batches(self) -> List<Batch<Pen>> {
   var batches = List<Batch<Pen>>(), position = Position.origin()
   for stroke in @strokes {
-    at = batches.find_where(batch => batch.pen == stroke.pen) else batches.size
+    at = batch_for(stroke.pen, batches) else batches.size
     if at == batches.size { batches.push(Batch.new(stroke.pen)) }
     position = position.plus(stroke.jump, 1)
     batches[at].add(@circle, edit position, stroke.moves)
   }
 
   batches
+}
+
+// A pen that isn't equal to itself would search them all in vain, for each of its moves.
+fn batch_for<Pen: Owned + Equal>(pen: Pen, batches: [Batch<Pen>]) -> Int? {
+  if pen == pen { batches.find_where(batch => batch.pen == pen) } else { none }
 }
 
 // Takes `position` from the end of the stroke before this one to the end of this one.
