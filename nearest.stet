@@ -56,6 +56,8 @@ fn Finder.add_node(edit self, parent: Size?, edit points: [Point], start: Size, 
     }
   }
 
+  // allow(may-not-terminate): each half has fewer points. It's also half as long, so with floats up
+  // to the limit of travel, the tree is a few hundred levels deep at worst.
   lower = @add_node(node, edit points, start, middle)
   upper = @add_node(node, edit points, middle, end)
   @nodes[node].contents = :halves(lower, upper)
@@ -109,6 +111,8 @@ fn Finder.search(edit self, node: Size, from: Point, at_least: F64, edit best: B
   var near = (lower, @nodes[lower].least_distance(from))
   var far = (upper, @nodes[upper].least_distance(from))
   if far.1 < near.1 { swap(edit near, edit far) }
+
+  // allow(may-not-terminate): it goes down the tree.
   in_near = @search(near.0, from, near.1, edit best)
   in_far = @search(far.0, from, far.1, edit best)
   @nodes[node].last_search = Search { from, at_least: min(in_near, in_far) }

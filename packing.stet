@@ -26,12 +26,34 @@ pub fn put_terms(edit bytes: List<u8>, terms: [Move]) {
   }
 }
 
-// Reads back what `put_terms` wrote.
-pub fn read_terms(bytes: [u8]) -> List<Move> {
+// Reads back the terms that `put_terms` wrote.
+pub fn read_terms(bytes: [u8], written: ProofOnly<List<Move>>) -> List<Move> {
+  claim if bytes == bytes_of_terms(written) { result == written }
+
   var terms = List<Move>(), at = 0
   while at < bytes.size {
+    decreases bytes.size - at
+    invariant 0 <= at <= bytes.size
+    invariant if bytes == bytes_of_terms(written) {
+      terms.size <= written.size
+        and terms == written[..terms.size]
+        and bytes[at..] == bytes_of_terms(written[terms.size..])
+    }
+
+    spec next = written.get(terms.size) else Move { direction: 0, steps: 0 }
+    spec rest = bytes_of_terms(written[min(terms.size + 1, written.size)..])
+    prove if bytes == bytes_of_terms(written) {
+      terms.size < written.size
+        and bytes[at..] == bytes_of(next.direction) + (bytes_of(next.steps) + rest)
+    }
+
     direction = read_number(bytes, edit at)
+    prove if bytes == bytes_of_terms(written) {
+      direction == next.direction and bytes[at..] == bytes_of(next.steps) + rest
+    }
+
     steps = read_number(bytes, edit at)
+    prove if bytes == bytes_of_terms(written) { steps == next.steps and bytes[at..] == rest }
     terms.push(Move { direction, steps })
   }
 
@@ -39,5 +61,15 @@ pub fn read_terms(bytes: [u8]) -> List<Move> {
 }
 
 fn read_number(bytes: [u8], edit at: Int) -> Int {
+  proved require 0 <= at <= bytes.size
+  claim old at < at <= bytes.size
+  claim every number: Int {
+    if bytes_of(number).is_prefix_of(bytes[old at..]) {
+      result == number and at == old at + bytes_of(number).size
+    }
+  } by {
+    leb128.reads_back(bytes[old at..], u64(if number >= 0 { 2 * number } else { -2 * number - 1 }))
+  }
+
   leb128.from_zigzag(leb128.read(bytes, edit at) else panic("put_terms writes whole terms"))
 }

@@ -16,7 +16,7 @@ pub proof fn keys_differ(a: Track, b: Track) {
   terms_agree(a.anchor.terms, b.anchor.terms)
 }
 
-proof fn terms_agree(a: [Move], b: [Move]) {
+pub proof fn terms_agree(a: [Move], b: [Move]) {
   require bytes_of_terms(a) == bytes_of_terms(b)
   claim a == b
 
