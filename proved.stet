@@ -3,8 +3,8 @@
 import ./exact { max_divisions }
 import ./meaning { Walker, branch_is_undone, open_saves, pose_of }
 import ./rulers { is_ruler, reading }
-import ./trail { are_lines_of }
-import ./turtle { Command, Divisions, Polyline, State, Turtle, positions_agree }
+import ./trail { Ends, are_lines_of, is_picked_up_once, times_drawn }
+import ./turtle { Command, Divisions, Drawing, Polyline, State, Turtle, positions_agree }
 
 // A turtle is called closed exactly when the moves that led it there add up to nothing.
 pub fn closes(divisions: Divisions, commands: [Command<Text>]) -> Bool {
@@ -32,6 +32,27 @@ pub fn lines(divisions: Divisions, commands: [Command<Text>]) -> List<Polyline<T
   var artist = Turtle<Text>.new(divisions, "black")
   artist.run(commands)
   artist.drawing.polylines()
+}
+
+// An arranged drawing has each move just as often as the commands make it with that pen down, and
+// each pen is picked up once.
+pub fn arranged(
+  divisions: Divisions,
+  commands: [Command<Text>],
+  first: [Text],
+  keep_direction: Bool,
+) -> Drawing<Text> {
+  claim every ruler: List<Int>, chosen: Text, ends: Ends {
+    if succeeds and is_ruler(ruler, divisions) and ends.is_directed == keep_direction {
+      made = Walker<Text>.new("black", chosen).after(ruler, commands).trail
+      trail = result.trail(ruler, chosen)
+      times_drawn(trail, ends) == times_drawn(made, ends) and is_picked_up_once(trail)
+    }
+  }
+
+  var artist = Turtle<Text>.new(divisions, "black")
+  artist.run(commands)
+  artist.drawing.arranged(first, keep_direction)
 }
 
 // The claims about rulers would say nothing if there were none. This one is the x axis.

@@ -59,6 +59,27 @@ pub spec fn is_line_of<Pen: Owned + Equal>(
     and (not line.is_closed or moves[moves.size - 1].to() == moves[0].from)
 }
 
+// A whole move, by its two ends. Unless it's directed, it's the same move when it's reversed.
+pub spec data Ends { from: Int, to: Int, is_directed: Bool }
+
+pub spec fn Ends.fit(self, from: Int, to: Int) -> Bool {
+  (from == @from and to == @to) or (not @is_directed and from == @to and to == @from)
+}
+
+// How often the chosen pen has drawn that move.
+pub spec fn times_drawn(trail: [Segment], ends: Ends) -> Int {
+  trail.count(segment => segment.has_pen and ends.fit(segment.from, segment.to()))
+}
+
+// Whether no other pen draws between two moves of the chosen one.
+pub spec fn is_picked_up_once(trail: [Segment]) -> Bool {
+  every later in 0..trail.size {
+    every at in 0..later {
+      if trail[at].has_pen and trail[later].has_pen { trail[at + 1].has_pen }
+    }
+  }
+}
+
 // One step of a move, by its two ends. It's the same step whichever way it's drawn.
 pub spec data Step { low: Int, high: Int }
 
