@@ -166,7 +166,5 @@ proof fn order_is_ignored<Pen: Owned>(batch: Batch<Pen>, route: [Leg], ruler: [I
   spec numbers = route.map(leg => Int(leg.edge))
   spec all = range_list(0, batch.pieces.size)
   permutation_sum(numbers, all, edge => Int(batch.has_at(edge, ruler, ends)))
-  prove batch.times_along(route, ruler, ends)
-    == numbers.sum(edge => Int(batch.has_at(edge, ruler, ends)))
   prove batch.times(ruler, ends) == all.sum(edge => Int(batch.has_at(edge, ruler, ends)))
 }

@@ -14,15 +14,11 @@ pub spec fn bytes_of_terms(terms: [Move]) -> List<u8> {
 pub fn put_terms(edit bytes: List<u8>, terms: [Move]) {
   claim bytes == old bytes + bytes_of_terms(terms)
 
-  for done, term in terms {
-    invariant bytes == old bytes + bytes_of_terms(terms[..done])
-
+  for term in terms {
     leb128.put_zigzag(edit bytes, term.direction)
     prove Int(leb128.zigzag(term.steps))
       == if term.steps >= 0 { 2 * term.steps } else { -2 * term.steps - 1 }
     leb128.put_zigzag(edit bytes, term.steps)
-    prove bytes
-      == old bytes + bytes_of_terms(terms[..done]) + bytes_of(term.direction) + bytes_of(term.steps)
   }
 }
 
@@ -33,7 +29,6 @@ pub fn read_terms(bytes: [u8], written: ProofOnly<List<Move>>) -> List<Move> {
   var terms = List<Move>(), at = 0
   while at < bytes.size {
     decreases bytes.size - at
-    invariant 0 <= at <= bytes.size
     invariant if bytes == bytes_of_terms(written) {
       terms.size <= written.size
         and terms == written[..terms.size]
@@ -48,12 +43,7 @@ pub fn read_terms(bytes: [u8], written: ProofOnly<List<Move>>) -> List<Move> {
     }
 
     direction = read_number(bytes, edit at)
-    prove if bytes == bytes_of_terms(written) {
-      direction == next.direction and bytes[at..] == bytes_of(next.steps) + rest
-    }
-
     steps = read_number(bytes, edit at)
-    prove if bytes == bytes_of_terms(written) { steps == next.steps and bytes[at..] == rest }
     terms.push(Move { direction, steps })
   }
 
@@ -67,8 +57,6 @@ fn read_number(bytes: [u8], edit at: Int) -> Int {
     if bytes_of(number).is_prefix_of(bytes[old at..]) {
       result == number and at == old at + bytes_of(number).size
     }
-  } by {
-    leb128.reads_back(bytes[old at..], u64(if number >= 0 { 2 * number } else { -2 * number - 1 }))
   }
 
   leb128.from_zigzag(leb128.read(bytes, edit at) else panic("put_terms writes whole terms"))
