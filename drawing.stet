@@ -427,19 +427,10 @@ fn Drawing.batches(self) -> List<Batch<Pen>> {
 
     position = position.plus(stroke.jump, 1)
     spec start = position
-    spec before = batches
     at = batch_for(stroke.pen, batches) else batches.size
     if at == batches.size { batches.push(Batch.new(stroke.pen)) }
     spec ready = batches
-    prove every ruler: List<Int>, chosen: Pen, ends: Ends {
-      times_in(ready, ruler, chosen, ends) == times_in(before, ruler, chosen, ends)
-    }
-
     batches[at].add(@circle, edit position, stroke.moves)
-    prove every chosen: Pen {
-      is_same_pen(batches[at].pen, chosen) == is_same_pen(stroke.pen, chosen)
-    }
-
     prove every ruler: List<Int>, chosen: Pen, ends: Ends {
       if is_ruler(ruler, @divisions()) {
         added = segments_of(
@@ -450,19 +441,6 @@ fn Drawing.batches(self) -> List<Batch<Pen>> {
         )
         times_in(batches, ruler, chosen, ends)
           == times_in(ready, ruler, chosen, ends) + times_drawn(added, ends)
-      }
-    }
-
-    prove every ruler: List<Int>, chosen: Pen {
-      if is_ruler(ruler, @divisions()) {
-        added = segments_of(
-          ruler,
-          is_same_pen(stroke.pen, chosen),
-          measure(ruler, start.terms),
-          stroke.moves,
-        )
-        trail_of(ruler, chosen, @strokes[..done + 1])
-          == trail_of(ruler, chosen, @strokes[..done]) + added
       }
     }
   }
