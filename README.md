@@ -46,6 +46,10 @@ A turtle starts at (0, 0) and faces along the x axis, with its pen down. y grows
 | `artist.drawing.polylines()` | The lines, each with its `pen`, `points`, `bounds` and `is_closed`. |
 | `artist.drawing.bounds()` | The rectangle around all the lines, or none if there are none. |
 | `artist.drawing.without_retraces()` | The drawing, less each step that an equal pen had already drawn, in either direction. |
+| `artist.drawing.arranged(first, keep_direction)` | The same moves, in an order that suits a plotter. Both arguments can be left out. |
+| `artist.drawing.cost()` | Its number of `lines`, its `pen_changes` and its `travel` with the pen up. |
+
+Only whole steps count as retraced. Two moves that overlap but share no whole step, such as ones that start the square root of 2 apart on one line, both stay whole.
 
 A circle can have up to 2,097,152 divisions, a turtle can move 10^18 steps in all, and repeats can nest 128 deep.
 
@@ -53,6 +57,37 @@ A million random moves in degrees take about a second to draw and round, and ano
 - **Many different directions.** A position has a number for each, so time grows with the moves times the directions, and so does the memory for removing retraces. For a polygon with 3,600 sides that's under 20 MB, but 36,000 sides take 1 GB, and 72,000 take 4 GB.
 - **Divisions with a large prime factor.** There, one step can need as many numbers as that prime, and each save copies them. At worst that's 32 MB for a command, whatever `max_commands` is, and a point can be off by a few parts in 10^8 of the steps moved. In degrees or seconds of arc, it's about 1 part in 10^15.
 - **Many different pens on one straight line.** Removing retraces compares each with the others, so 50,000 take a second, and 200,000 take half a minute.
+
+## Arranging for a plotter
+Lines come out in the order that they were drawn, which can waste a machine's time. `arranged` returns a new drawing in which each pen is picked up once, and draws the fewest lines possible. It keeps every move, so remove the retraces first if you don't want them.
+
+```stet
+import local/turtle { Command, Turtle }
+
+fn main() {
+  var artist = Turtle<Text>.new(360, "navy")
+  square: Command<Text> = :repeat(4, [:forward(50), :left(90)])
+  triangle: Command<Text> = :repeat(3, [:forward(40), :left(120)])
+  artist.run([:repeat(12, [:pen("navy"), square, :left(15), :pen("gold"), triangle, :left(15)])])
+
+  plot = artist.drawing.without_retraces().arranged(first: ["gold"])  // Light goes before dark.
+  for cost in [artist.drawing.cost(), plot.cost()] {
+    Console.print("lines: {cost.lines}, pen changes: {cost.pen_changes}")
+  }
+}
+```
+```text
+lines: 24, pen changes: 23
+lines: 12, pen changes: 1
+```
+**Arranging can change which color lies on top,** since a later pen now goes over all of an earlier one.
+
+- **Pens** come in the order that they first drew, after those that you name in `first`. A named pen that drew nothing, or is named again, is ignored.
+- **Moves** are reordered and reversed, but never cut or merged. Two are joined only where an end of one is exactly an end of the other. For a brush or a knife, pass `keep_direction: true`, and none is reversed.
+- **The next line** is the one that can be started nearest to the machine, which begins at (0, 0). An open line can be started at either end, or only at its beginning if direction is kept, and a closed one at any of its points. That isn't always the shortest route.
+- **Travel** runs from (0, 0) to the first line, and from each line's end to the next one's start, with no trip home. Picking up the first pen isn't a change.
+
+A million moves in degrees take about 4 seconds and 600 MB to arrange, as one figure or as spokes. As dashes that are scattered by a random walk, they take 10 to 20 seconds and 2.5 GB. The slowest shape that was found takes about half a minute: spokes that are drawn inward with their direction kept, and stop just short of their center. Very fine curves need as much memory as they do for removing retraces. All pens are compared with each other, wherever they draw, so 50,000 take a few seconds, and 200,000 take a minute.
 
 ## What's proved
 The proofs are about calls that don't panic, and all but the last are about those that succeed. They're checked for a few sample types of pen, one of which holds a float, and none of which has an `equals` of its own.
@@ -64,6 +99,8 @@ They compare places by *rulers* (rulers.stet), which are all the ways to give ea
 - **A turtle is called closed exactly when the moves that led it there cancel,** for every division of the circle.
 - **The polylines share out the drawing's moves, in order.** Each has moves of one pen that join end to end, and one more point than moves. It's called closed exactly when those moves cancel, and then its last point is the same as its first.
 - **Removing retraces leaves each pen with just the steps that it drew,** as every ruler sees them. None is lost, added or handed to a pen that isn't equal. That any retrace is removed is only tested, since a version that removed nothing would pass this too.
+- **Arranging keeps every move exactly as often as it was drawn,** between the same two places and with its pen or an equal one, and adds none. If direction is kept, none is reversed. The search for the order isn't proved, so it's checked on every call that its answer has each move once and the right way round. What's proved of polylines holds for the result too, so its lines are joined and closed only at exactly the same place.
+- **In an arranged drawing, no other pen comes between two moves of one pen,** if that pen is equal to itself.
 - **A motif brings back the position and the heading after the repetitions that it's said to need, and no sooner,** from wherever the turtle stands. If the answer is none, no number of repetitions does.
 - **The bounds of a polyline or a drawing hold all of its points,** if none of those is NaN.
 - **A run fails exactly when it would go past a limit, or restore with nothing saved.** The limits are those on travel, on nesting and on `max_commands`. The same goes for `repetitions_to_close`, which starts with no travel and no saves.
@@ -74,6 +111,8 @@ proved.stet states several of these as laws about the calls that a user makes.
 - That the float points are where the exact positions are, and are never NaN, and that bounds are no larger than they have to be.
 - That no retrace is left, and that what's kept has its order and its direction.
 - That a polyline ends only at a gap or a change of pen.
+- That arranging passes its own check, and makes the fewest lines possible. Also the order of its pens and its lines, and where each line starts.
+- A drawing's cost.
 - Which `Problem` a run fails with, and what it leaves behind.
 
-Positions are compared with polynomial arithmetic that shares no code with the package. Whole drawings are compared with a slow turtle that takes one step at a time, in degrees and on other circles of up to 720 divisions, and so are repetitions, in degrees and on small circles. Huge figures far from the origin are compared with small ones at it. Overflow and indexes that aren't proved safe are checked at run time.
+Positions are compared with polynomial arithmetic that shares no code with the package. Whole drawings are compared with a slow turtle that takes one step at a time, in degrees and on other circles of up to 720 divisions, and so are repetitions, in degrees and on small circles. Huge figures far from the origin are compared with small ones at it. Arranged drawings are checked against the rules by slow searches, and the number of lines against every order of up to six moves. Overflow and indexes that aren't proved safe are checked at run time.
