@@ -1,4 +1,5 @@
-// Floating-point coordinates, which are only for output. Nothing is decided by comparing them.
+// Floating-point coordinates, for output and for telling which line is nearest. Whether two places
+// are the same is never decided by comparing them.
 
 import math { tau }
 import ./exact { Direction, Divisions, Move, Position }
