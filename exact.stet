@@ -214,6 +214,28 @@ pub fn Circle.moved(self, start: Position, move: Move) -> Position {
   start.plus(@unit(move.direction), move.steps)
 }
 
+// The one move that leads from the origin exactly to this position, or none if no move does. It
+// takes time by the position's terms, however many steps and divisions there are.
+pub fn Circle.move_to(self, target: Position) -> Move? {
+  first = try target.terms.first()
+
+  // A step's terms differ by just the factors that find its direction redundant, and each of those
+  // multiplies their number. A factor of 2 only flips their sign, which going backward does too.
+  var move = first, count = 1
+  for factor in @factors {
+    remainder = first.direction % factor.power
+    if target.terms.all(term => term.direction % factor.power == remainder) { continue }
+    count *= factor.prime - 1
+    if count > target.terms.size { return none }
+    sides = @other_sides(move.direction, factor.prime)
+    direction = try sides.first_where(side => factor.is_redundant(side))
+    move = Move { direction, steps: -move.steps }
+  }
+
+  // That's the only move that could lead there.
+  if @moved(Position.origin(), move) == target { move } else { none }
+}
+
 pub fn Position.origin() -> Position { Position { terms: [] } }
 
 // The terms have to be those of a position.

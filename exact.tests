@@ -78,3 +78,57 @@ test "two places on a walk are equal exactly when their polynomials are" (
     expect position.terms.map(term => term.direction).is_sorted()
   }
 }
+
+test "the move to a place is found in every direction, forward and back, however long" {
+  divisions = each(1, 2, 3, 4, 5, 6, 8, 9, 12, 15, 18, 25, 30, 97, 105, 210, 360)
+  circle = Circle.new(divisions)
+  for direction in 0..divisions {
+    for steps in [1, -1, 7, -1_000_000_000_000_000_000] {
+      found = circle.move_to(walk(divisions, [(direction, steps)])) else panic("no move")
+      opposite = Move { direction: circle.turned(direction, divisions / 2), steps: -steps }
+      expect found == Move { direction, steps } or (divisions % 2 == 0 and found == opposite)
+    }
+  }
+}
+
+test "the move to a place is found on the finest circles" {
+  divisions = each(max_divisions, 1_296_000, 510_510, 100_003)
+  for direction in [1, divisions / 3, divisions - 1] {
+    target = walk(divisions, [(direction, 5)])
+    expect Circle.new(divisions).move_to(target) is some(move)
+      and walk(divisions, [(move.direction, move.steps)]) == target
+  }
+}
+
+test "no move leads to the origin, or to a place that it only nearly reaches" {
+  expect Circle.new(4).move_to(Position.origin()) is none
+  expect Circle.new(4).move_to(walk(4, [(0, 3), (1, 4)])) is none
+
+  // This is on the x axis, and 3e-10 from a whole number of steps.
+  expect Circle.new(8).move_to(walk(8, [(1, 1_311_738_121), (-1, 1_311_738_121)])) is none
+}
+
+test "a move to a place is found exactly when trying them all finds one" (
+  divisions: SmallDivisions,
+  moves: List<(u8, FewSteps)>,
+) {
+  circle = Circle.new(divisions)
+  ring = Ring.new(divisions)
+  reached = Set.of(List.filled_by(divisions, direction => direction).flat_map(direction => {
+    List.filled_by(13, i => ring.moved(ring.zero(), direction, i - 6))
+  }))
+
+  // Three moves go no more than 6 steps.
+  for some_moves in moves.chunks(3) {
+    var position = Position.origin(), polynomial = ring.zero()
+    for (direction, steps) in some_moves {
+      position = position.plus(circle.unit(circle.turned(0, direction)), steps)
+      polynomial = ring.moved(polynomial, direction, steps)
+      if circle.move_to(position) is some(move) {
+        expect move.steps != 0 and ring.moved(ring.zero(), move.direction, move.steps) == polynomial
+      } else {
+        expect polynomial == ring.zero() or not reached.has(polynomial)
+      }
+    }
+  }
+}
