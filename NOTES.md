@@ -43,7 +43,6 @@
   draws every step of that move somewhere in the drawing, earlier or later.
 - A crossing is one move of its own, forward or back. None comes before the first line or after the
   last, and a joined line is called closed like any other.
-- A negative longest gap is the caller's mistake, and panics.
 - A pen that isn't equal to itself, such as a NaN, gives each move its own polyline, and never
   retraces. Each of its moves counts as a pen of its own, in arranging and in the pen changes, and
   naming it to go first does nothing.

@@ -36,6 +36,11 @@ pub fn Coverage.new() -> Coverage {
   Coverage { spans: SortedMap.new() }
 }
 
+// Spans that meet are merged, so a single one has to hold all of it.
+pub fn Coverage.has_all(self, span: Span) -> Bool {
+  first_touching(@spans, span) is some(drawn) and drawn.low <= span.low and span.high <= drawn.high
+}
+
 // Covers a span, and returns the parts of it that weren't covered before, in ascending order.
 pub fn Coverage.cover(edit self, span: Span) -> List<Span> {
   claim every step: Int {

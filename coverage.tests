@@ -25,3 +25,13 @@ test "each step is fresh just the first time that it's covered" (spans: [(Place,
     seen.extend(steps)
   }
 }
+
+test "a span is covered just when each of its steps is" (spans: [(Place, Length)]) {
+  var coverage = Coverage.new(), seen = Set<Int>()
+  for (low, length) in spans {
+    steps = List.filled_by(length, i => low + i)
+    expect coverage.has_all(Span { low, high: low + length }) == steps.all(step => seen.has(step))
+    _ = coverage.add(low, low + length)
+    seen.extend(steps)
+  }
+}

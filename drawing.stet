@@ -170,9 +170,15 @@ pub fn Drawing.cost(self) -> Cost {
   Cost { lines: lines.size, pen_changes, travel }
 }
 
+// The length of a gap between two lines, in steps.
+pub type Gap = Int where it >= 0
+
 // The same drawing, less each step that an equal pen had already drawn, in either direction. A move
 // that's partly retraced is cut down to its new parts. What's left keeps its order and direction.
-pub fn Drawing.without_retraces(self) -> Drawing<Pen> {
+//
+// The pen then stays down from a line to the next if one move of up to `longest_gap` steps leads
+// there, and their pens are equal. It only crosses steps that it draws anyway, so none is added.
+pub fn Drawing.without_retraces(self, longest_gap: Gap = 0) -> Drawing<Pen> {
   claim result.divisions() == @divisions()
 
   // Each pen is left with just the steps that it had, so none is lost, added or given to another.
@@ -182,6 +188,12 @@ pub fn Drawing.without_retraces(self) -> Drawing<Pen> {
     }
   }
 
+  (kept, ink) = @first_copies()
+  if longest_gap == 0 { kept } else { kept.joined(ink, longest_gap) }
+}
+
+// The first copy of each step, and the ink that those lay down.
+fn Drawing.first_copies(self) -> (Drawing<Pen>, Ink<Pen>) {
   var ink = Ink<Pen>.new(), kept = Drawing<Pen>.new(@circle), position = Position.origin()
   for at, stroke in @strokes {
     invariant kept.circle == @circle and @circle.is_standard(position.terms)
@@ -214,7 +226,42 @@ pub fn Drawing.without_retraces(self) -> Drawing<Pen> {
     }
   }
 
-  kept
+  (kept, ink)
+}
+
+// The same moves, and a crossing wherever the pen can stay down from one stroke to the next.
+fn Drawing.joined(self, ink: Ink<Pen>, longest_gap: Gap) -> Drawing<Pen> {
+  var joined = Drawing<Pen>.new(@circle)
+  for at, stroke in @strokes {
+    end = joined.end
+    var position = end.plus(stroke.jump, 1)
+    if at > 0
+        and @strokes[at - 1].pen == stroke.pen
+        and stroke.crossing(@circle, end, ink, longest_gap) is some(crossing) {
+      joined.add(stroke.pen, end, crossing)
+    }
+
+    for move in stroke.moves {
+      joined.add(stroke.pen, position, move)
+      position = joined.end
+    }
+  }
+
+  joined
+}
+
+// The stroke's jump from `start` as one move, if that's short enough and its pen has all the steps.
+fn Stroke.crossing<Pen: Owned + Copy + Equal>(
+  self,
+  circle: Circle,
+  start: Position,
+  ink: Ink<Pen>,
+  longest_gap: Gap,
+) -> Move? {
+  move = try circle.move_to(@jump)
+  if move.steps.abs() > longest_gap { return none }
+  run = Run.of(circle, start, move)
+  if ink.has_all(run.track.key(), @pen, run.span()) { move } else { none }
 }
 
 // Draws the parts of a move that `ink` doesn't have in this pen, and notes them there.

@@ -21,6 +21,12 @@ pub fn Ink.new() -> Ink<Pen> {
   Ink { tracks: Map() }
 }
 
+// Whether the pen has drawn every step of the span.
+pub fn Ink.has_all(self, track: List<u8>, pen: Pen, span: Span) -> Bool {
+  layers = @tracks.get(track) else return false
+  layers.find_where(layer => layer.pen == pen) is some(at) and layers[at].coverage.has_all(span)
+}
+
 // Draws a span, and returns the parts of it that this pen hadn't drawn, in ascending order.
 pub fn Ink.draw(edit self, track: List<u8>, pen: Pen, span: Span) -> List<Span> {
   claim every step: Int {

@@ -26,6 +26,7 @@ pub type Position = exact.Position
 pub type Drawing<Pen: Owned + Copy + Equal> = drawing.Drawing<Pen>
 pub type Polyline<Pen: Owned> = drawing.Polyline<Pen>
 pub type Cost = drawing.Cost
+pub type Gap = drawing.Gap
 pub type Point = plane.Point
 pub type Bounds = plane.Bounds
 

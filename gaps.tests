@@ -1,0 +1,153 @@
+// Examples of keeping the pen down over short gaps, through the calls that a user makes.
+
+import ./turtle { Command, Cost, Divisions, Drawing, Gap, Turtle, max_travel }
+
+type Commands = List<Command<Text>>
+
+fn drawn(divisions: Divisions, commands: Commands) -> Drawing<Text> {
+  var artist = Turtle<Text>.new(divisions, "red")
+  artist.run(commands)
+  artist.drawing
+}
+
+fn rounded(number: F64) -> F64 { (number * 1000.0).round() / 1000.0 + 0.0 }
+
+fn outline(drawing: Drawing<Text>) -> List<Text> {
+  drawing.polylines().map(line => {
+    points = line.points.map(point => "{rounded(point.x)},{rounded(point.y)}").join(" ")
+    "{line.pen} {points}{if line.is_closed { " closed" } else { "" }}"
+  })
+}
+
+// Each line's number of moves, and whether it's closed.
+fn shapes(drawing: Drawing<Text>) -> List<Text> {
+  drawing.polylines().map(line => {
+    "{line.points.size - 1} {if line.is_closed { "closed" } else { "open" }}"
+  })
+}
+
+test "a ring of ten stars is one line again" {
+  star: Command<Text> = :repeat(5, [:forward(100), :right(144)])
+  ring = drawn(360, [:repeat(10, [star, :forward(100), :left(36)])])
+  for tidy in [ring.without_retraces(), ring.without_retraces(0), ring.without_retraces(99)] {
+    expect shapes(tidy) == List.filled(10, "5 closed")
+  }
+
+  joined = ring.without_retraces(longest_gap: 100)
+  expect shapes(joined) == ["59 open"] and joined.bounds() == ring.bounds()
+  expect outline(joined)[0].starts_with("red 0,0 ")
+  expect outline(joined)[0].ends_with(" -80.902,58.779")
+  expect shapes(ring) == ["60 closed"]
+}
+
+test "a joined line is closed if it ends at its start" {
+  squares = drawn(4, [
+    :repeat(4, [:forward(2), :left(1)]),
+    :forward(2),
+    :right(1),
+    :repeat(3, [:forward(2), :right(1)]),
+  ])
+  expect shapes(squares.without_retraces(1)) == ["4 closed", "3 open"]
+  expect outline(squares.without_retraces(2))
+    == ["red 0,0 2,0 2,2 0,2 0,0 2,0 2,-2 0,-2 0,0 closed"]
+}
+
+test "both ends of a crossing stay as points" {
+  drawing = drawn(4, [
+    :pen_up,
+    :forward(4),
+    :pen_down,
+    :forward(2),
+    :pen_up,
+    :back(6),
+    :pen_down,
+    :forward(10),
+  ])
+  expect outline(drawing.without_retraces(1)) == ["red 4,0 6,0", "red 0,0 4,0", "red 6,0 10,0"]
+  expect outline(drawing.without_retraces(2)) == ["red 4,0 6,0", "red 0,0 4,0 6,0 10,0"]
+}
+
+test "the jump back from a branch is crossed, and the result can be arranged" {
+  spokes = drawn(360, [:repeat(4, [:save, :forward(10), :restore, :left(90)])])
+  expect shapes(spokes.without_retraces(9)) == List.filled(4, "1 open")
+  joined = spokes.without_retraces(10)
+  expect outline(joined) == ["red 0,0 10,0 0,0 0,10 0,0 -10,0 0,0 0,-10"]
+  expect joined.cost() == Cost { lines: 1, pen_changes: 0, travel: 0.0 }
+  expect shapes(joined.arranged()) == ["7 open"]
+}
+
+test "a crossing can go backward, on a circle that has no opposite directions" {
+  drawing = drawn(3, [:forward(4), :back(4), :left(1), :forward(1)])
+  expect outline(drawing.without_retraces(4)) == ["red 0,0 4,0 0,0 -0.5,0.866"]
+}
+
+test "the pen lifts between lines in different pens" {
+  drawing = drawn(4, [:pen("red"), :forward(5), :back(5), :pen("blue"), :left(1), :forward(3)])
+  expect outline(drawing.without_retraces(5)) == ["red 0,0 5,0", "blue 0,0 0,3"]
+}
+
+test "the pen lifts over a gap that's in none of the turtle's directions" {
+  there: Commands = [:forward(3), :left(1), :forward(4)]
+  drawing = drawn(4, there + [:back(4), :right(1), :back(3), :right(1), :forward(2)])
+  expect outline(drawing.without_retraces(9)) == ["red 0,0 3,0 3,4", "red 0,0 0,-2"]
+}
+
+test "nothing comes before the first line or after the last" {
+  drawing = drawn(4, [:pen_up, :forward(2), :pen_down, :back(2), :forward(2)])
+  expect outline(drawing.without_retraces(9)) == ["red 2,0 0,0"]
+  expect drawn(4, []).without_retraces(9).bounds() is none
+}
+
+const dashes: Commands = [
+  :save,
+  :forward(1),
+  :pen_up,
+  :forward(2),
+  :pen_down,
+  :forward(1),
+  :restore,
+]
+
+test "a crossing adds no step, so a dashed line stays dashed" {
+  expect outline(drawn(4, dashes).without_retraces(9)) == ["red 0,0 1,0", "red 3,0 4,0"]
+
+  // One of the gap's two steps is drawn.
+  partly = drawn(4, dashes + [:forward(2)])
+  expect outline(partly.without_retraces(9)) == ["red 0,0 1,0", "red 3,0 4,0", "red 1,0 2,0"]
+}
+
+test "a crossing goes over steps that its pen draws later, but not over another pen's" {
+  expect outline(drawn(4, dashes + [:forward(4)]).without_retraces(2))
+    == ["red 0,0 1,0 3,0 4,0", "red 1,0 3,0"]
+  expect outline(drawn(4, dashes + [:pen("blue"), :forward(4)]).without_retraces(2))
+    == ["red 0,0 1,0", "red 3,0 4,0", "blue 0,0 4,0"]
+}
+
+test "a crossing can put its pen back on top of another" {
+  drawing = drawn(4, [:forward(2), :pen("blue"), :back(2), :pen("red"), :back(1), :forward(4)])
+  expect outline(drawing.without_retraces(3))
+    == ["red 0,0 2,0", "blue 2,0 0,0", "red 0,0 -1,0 2,0 3,0"]
+}
+
+test "equal pens are joined under the first, and a pen that isn't equal to itself never is" {
+  var artist = Turtle.new(4, 0.0)
+  for pen in [-0.0, 0.0, 0.0 / 0.0, 0.0 / 0.0] {
+    artist.run([:pen(pen), :save, :forward(1), :restore, :left(1)])
+  }
+
+  lines = artist.drawing.without_retraces(1).polylines()
+  expect lines.map(line => line.points.size) == [4, 2, 2] and 1.0 / lines[0].pen < 0.0
+}
+
+test "the longest gap is exact at the limit of travel" {
+  far = max_travel - 1
+  heading = each(0..30)
+  drawing = drawn(30, [:left(heading), :save, :forward(far), :restore, :left(7), :forward(1)])
+  expect shapes(drawing.without_retraces(far - 1)) == ["1 open", "1 open"]
+  for gap in [far, Int.max_value()] {
+    expect shapes(drawing.without_retraces(gap)) == ["3 open"]
+    expect shapes(drawing.without_retraces(gap).arranged().without_retraces(gap)).size == 1
+  }
+}
+
+test "a gap can't be negative" { expect Gap.of(-1) is none }
