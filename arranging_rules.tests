@@ -127,6 +127,7 @@ test "random figures are arranged by the rules, with and without retraces" (
     )
     expect_arranged(drawing, first, keep_direction)
     expect_arranged(drawing.without_retraces(), first, keep_direction)
+    expect_arranged(drawing.without_retraces(longest_gap: 3), first, keep_direction)
     expect_arranged(drawing.arranged(), first, keep_direction)
   }
 }

@@ -80,6 +80,46 @@ fn unbroken_lines(steps: [Step]) -> List<List<Step>> {
   lines
 }
 
+// The steps of the one move that leads from the end of one step to the start of another, if any
+// does. Floats rule out most of the directions, which would be slow to walk in.
+fn way_between(ring: Ring, last: Step, next: Step) -> List<Step>? {
+  (from, to) = (last.to, next.from)
+  length = (to.x - from.x).hypot(to.y - from.y).round().to_int() else panic("not a length")
+  for heading in 0..ring.n {
+    angle = tau * F64(heading) / F64(ring.n)
+    for steps in [length, -length] {
+      end = Point { x: from.x + F64(steps) * angle.cos(), y: from.y + F64(steps) * angle.sin() }
+      if not to.is_near(end) { continue }
+      var scout = Model {
+        ring,
+        pose: Pose { place: from, heading, color: last.color, is_down: true },
+      }
+
+      scout.walk(steps)
+      if scout.pose.place.exact == to.exact { return scout.steps }
+    }
+  }
+
+  none
+}
+
+fn with_crossings(ring: Ring, kept: [Step], longest_gap: Int) -> List<Step> {
+  var steps = List<Step>()
+  for line in unbroken_lines(kept) {
+    if steps.last() is some(last)
+        and last.color == line[0].color
+        and way_between(ring, last, line[0]) is some(way)
+        and way.size <= longest_gap
+        and way.all(step => kept.any(drawn => step.retraces(drawn))) {
+      steps.extend(way)
+    }
+
+    steps.extend(line)
+  }
+
+  steps
+}
+
 // Puts in a point after each step of a long move.
 fn single_steps(points: [Point]) -> List<Point> {
   var all: List<Point> = [points[0]]
@@ -114,9 +154,11 @@ fn expect_steps(drawing: Drawing<Color>, steps: [Step]) {
     expect polyline.bounds == tightest(polyline.points)
   }
 
-  if drawing.bounds() is some(bounds) {
-    expect bounds == tightest(polylines.flat_map(line => line.points))
-  }
+  if drawing.bounds() is some(bounds) { expect bounds == tightest(all_points(drawing)) }
+}
+
+fn all_points(drawing: Drawing<Color>) -> List<Point> {
+  drawing.polylines().flat_map(line => line.points)
 }
 
 fn tightest(points: [Point]) -> Bounds {
@@ -193,7 +235,15 @@ fn expect_runs_agree(ring: Ring, runs: [List<Command<Color>>]) {
   }
 
   expect_steps(real.drawing, model.steps)
-  expect_steps(real.drawing.without_retraces(), first_drawings(model.steps))
+  (tidy, kept) = (real.drawing.without_retraces(), first_drawings(model.steps))
+  expect_steps(tidy, kept)
+  for longest_gap in [1, 3, Int.max_value()] {
+    joined = real.drawing.without_retraces(longest_gap)
+    expect_steps(joined, with_crossings(ring, kept, longest_gap))
+
+    // No move is cut or merged, and a crossing has no point but its two ends.
+    expect all_points(joined) == all_points(tidy)
+  }
 }
 
 test "the turtle draws what the model draws, with and without retraces" (seed: u32) {
@@ -235,10 +285,8 @@ test "most of the random figures have a retrace, and many have a closed line" {
   expect retraced >= 15 and closed >= 5
 }
 
-test "dashes that are drawn over are filled in as the model fills them" (seed: u32) {
-  var rng = random.new(seed), commands = List<Command<Color>>()
-  divisions = 1 + rng.below(15)
-  commands.extend([:forward(3), :left(rng.below(divisions))])
+fn random_dashes(edit rng: random.Rng, divisions: Int) -> List<Command<Color>> {
+  var commands: List<Command<Color>> = [:forward(3), :left(rng.below(divisions))]
   for _ in 0..12 {
     commands.extend([:save, :pen_up, :forward(rng.below(20)), :pen_down])
     commands.push(:pen(if rng.below(4) == 0 { :blue } else { :red }))
@@ -246,7 +294,30 @@ test "dashes that are drawn over are filled in as the model fills them" (seed: u
     commands.extend([:forward(if rng.below(3) == 0 { rng.below(31) - 15 } else { 1 }), :restore])
   }
 
-  expect_agreement(Ring.new(divisions), commands)
+  commands
+}
+
+test "dashes that are drawn over are filled in as the model fills them" (seed: u32) {
+  var rng = random.new(seed)
+  divisions = 1 + rng.below(15)
+  expect_agreement(Ring.new(divisions), random_dashes(edit rng, divisions))
+}
+
+test "many random dashes have a gap that's crossed, and most have one that their pen never drew" {
+  var rng = random.new(1), crossed = 0, undrawn = 0
+  for _ in 0..20 {
+    var model = Model.new(Ring.new(6))
+    _ = model.obey(random_dashes(edit rng, 6))
+    kept = first_drawings(model.steps)
+    steps = with_crossings(model.ring, kept, Int.max_value())
+    if steps.size > kept.size { crossed += 1 }
+
+    // The dashes are all on one line, so each gap after the first is a single move.
+    colors = unbroken_lines(steps)[1..].map(line => line[0].color)
+    if colors.chunks_by(color => color).any(run => run.size > 1) { undrawn += 1 }
+  }
+
+  expect crossed >= 10 and undrawn >= 15
 }
 
 test "a square that's retraced backward is found at every tilt in degrees" {
@@ -289,6 +360,8 @@ test "a huge figure that's far away in every direction loses the same retraces" 
     far.run(scaled(figure, max_travel / 2000))
     expect shapes(far.drawing) == shapes(near.drawing)
     expect shapes(far.drawing.without_retraces()) == shapes(near.drawing.without_retraces())
+    expect shapes(far.drawing.without_retraces(2 * (max_travel / 2000)))
+      == shapes(near.drawing.without_retraces(2))
   }
 }
 

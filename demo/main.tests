@@ -13,3 +13,9 @@ test "most of the pentagons' sides are retraced" {
   drawn = pentagons().turtle.drawing
   expect count_moves(drawn) == 935 and count_moves(drawn.without_retraces()) == 275
 }
+
+test "a longest gap of one step joins most of the pentagons' lines" {
+  drawn = pentagons().turtle.drawing
+  expect drawn.without_retraces().cost().lines == 70
+  expect drawn.without_retraces(longest_gap: 1).cost().lines == 9
+}
