@@ -230,24 +230,24 @@ fn Drawing.first_copies(self) -> (Drawing<Pen>, Ink<Pen>) {
 }
 
 // The same moves, and a crossing wherever the pen can stay down from one stroke to the next.
-fn Drawing.joined(self, ink: Ink<Pen>, longest_gap: Gap) -> Drawing<Pen> {
-  var joined = Drawing<Pen>.new(@circle)
-  for at, stroke in @strokes {
-    end = joined.end
-    var position = end.plus(stroke.jump, 1)
-    if at > 0
-        and @strokes[at - 1].pen == stroke.pen
-        and stroke.crossing(@circle, end, ink, longest_gap) is some(crossing) {
-      joined.add(stroke.pen, end, crossing)
-    }
-
-    for move in stroke.moves {
-      joined.add(stroke.pen, position, move)
-      position = joined.end
+fn Drawing.joined(take self, ink: Ink<Pen>, longest_gap: Gap) -> Drawing<Pen> {
+  Drawing { circle, strokes, end } = take self
+  var joined = List<Stroke<Pen>>(), position = Position.origin()
+  for stroke in take strokes {
+    start = position
+    position = start.plus(stroke.jump, 1)
+    for move in stroke.moves { position = circle.moved(position, move) }
+    if edit joined.last() is some(last)
+        and last.pen == stroke.pen
+        and stroke.crossing(circle, start, ink, longest_gap) is some(crossing) {
+      last.moves.push(crossing)
+      last.moves.extend(stroke.moves)
+    } else {
+      joined.push(stroke)
     }
   }
 
-  joined
+  Drawing { circle, strokes: joined, end }
 }
 
 // The stroke's jump from `start` as one move, if that's short enough and its pen has all the steps.

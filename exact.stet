@@ -218,6 +218,7 @@ pub fn Circle.moved(self, start: Position, move: Move) -> Position {
 // takes time by the position's terms, however many steps and divisions there are.
 pub fn Circle.move_to(self, target: Position) -> Move? {
   first = try target.terms.first()
+  if target.terms.size == 1 { return first }
 
   // A step's terms differ by just the factors that find its direction redundant, and each of those
   // multiplies their number. A factor of 2 only flips their sign, which going backward does too.
