@@ -38,6 +38,10 @@ pub fn Coverage.new() -> Coverage {
 
 // Spans that meet are merged, so a single one has to hold all of it.
 pub fn Coverage.has_all(self, span: Span) -> Bool {
+  claim every step: Int {
+    if result and span.has(step) { @has(step) }
+  }
+
   first_touching(@spans, span) is some(drawn) and drawn.low <= span.low and span.high <= drawn.high
 }
 

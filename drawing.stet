@@ -5,11 +5,11 @@ import ./chains { Leg }
 import ./exact { Circle, Move, Position, equal_if_same_place }
 import ./ink { Ink }
 import ./plane { Bounds, Point, Projector, are_numbers, distance }
-import ./rulers { is_ruler, measure, truly_closes }
+import ./rulers { is_ruler, measure, reading, truly_closes }
 import ./track { Run, Track, key_of, keys_differ, makes }
 import ./trail {
-  Ends, Segment, Step, are_lines_of, draws, have_same_steps, is_picked_up_once, is_same_pen,
-  segment_of, segments_of, times_drawn,
+  Ends, Segment, Step, adds_only_crossings, are_lines_of, draws, have_same_steps, is_picked_up_once,
+  is_same_pen, leads_on, one_more_line, segment_of, segments_of, times_drawn,
 }
 
 // An unbroken line in one pen. It has at least two points, and one for the end of each move.
@@ -188,12 +188,28 @@ pub fn Drawing.without_retraces(self, longest_gap: Gap = 0) -> Drawing<Pen> {
     }
   }
 
+  // The moves that are kept don't depend on the gap, and no crossing is longer than it.
+  claim every ruler: List<Int>, chosen: Pen {
+    if @first_copies() returns (kept, _) and is_ruler(ruler, @divisions()) {
+      (trail, plain) = (result.trail(ruler, chosen), kept.trail(ruler, chosen))
+      if longest_gap == 0 { trail == plain } else { adds_only_crossings(trail, plain, longest_gap) }
+    }
+  }
+
   (kept, ink) = @first_copies()
   if longest_gap == 0 { kept } else { kept.joined(ink, longest_gap) }
 }
 
 // The first copy of each step, and the ink that those lay down.
 fn Drawing.first_copies(self) -> (Drawing<Pen>, Ink<Pen>) {
+  claim result.0.divisions() == @divisions()
+  claim every ruler: List<Int>, chosen: Pen {
+    if is_ruler(ruler, @divisions()) {
+      have_same_steps(result.0.trail(ruler, chosen), @trail(ruler, chosen))
+        and result.0.shows(ruler, chosen, result.1)
+    }
+  }
+
   var ink = Ink<Pen>.new(), kept = Drawing<Pen>.new(@circle), position = Position.origin()
   for at, stroke in @strokes {
     invariant kept.circle == @circle and @circle.is_standard(position.terms)
@@ -231,37 +247,181 @@ fn Drawing.first_copies(self) -> (Drawing<Pen>, Ink<Pen>) {
 
 // The same moves, and a crossing wherever the pen can stay down from one stroke to the next.
 fn Drawing.joined(take self, ink: Ink<Pen>, longest_gap: Gap) -> Drawing<Pen> {
-  Drawing { circle, strokes, end } = take self
-  var joined = List<Stroke<Pen>>(), position = Position.origin()
-  for stroke in take strokes {
-    start = position
-    position = start.plus(stroke.jump, 1)
-    for move in stroke.moves { position = circle.moved(position, move) }
-    if edit joined.last() is some(last)
-        and last.pen == stroke.pen
-        and stroke.crossing(circle, start, ink, longest_gap) is some(crossing) {
-      last.moves.push(crossing)
-      last.moves.extend(stroke.moves)
-    } else {
-      joined.push(stroke)
+  spec kept = old self
+  claim result.circle == kept.circle
+  claim every ruler: List<Int>, chosen: Pen {
+    if is_ruler(ruler, kept.divisions()) {
+      adds_only_crossings(result.trail(ruler, chosen), kept.trail(ruler, chosen), longest_gap)
     }
   }
 
-  Drawing { circle, strokes: joined, end }
+  claim every ruler: List<Int>, chosen: Pen {
+    if is_ruler(ruler, kept.divisions()) and kept.shows(ruler, chosen, ink) {
+      have_same_steps(result.trail(ruler, chosen), kept.trail(ruler, chosen))
+    }
+  }
+
+  var joined = Drawing<Pen>.new(@circle)
+  for done, stroke in take @strokes {
+    invariant joined.circle == kept.circle
+    invariant every ruler: List<Int>, chosen: Pen {
+      if is_ruler(ruler, kept.divisions()) {
+        so_far = trail_of(ruler, chosen, kept.strokes[..done])
+        measure(ruler, joined.end.terms) == reach(ruler, kept.strokes[..done])
+          and adds_only_crossings(joined.trail(ruler, chosen), so_far, longest_gap)
+      }
+    }
+
+    invariant every ruler: List<Int>, chosen: Pen, step: Step {
+      if is_ruler(ruler, kept.divisions()) {
+        is_kept = draws(trail_of(ruler, chosen, kept.strokes[..done]), step)
+        if draws(joined.trail(ruler, chosen), step) {
+          is_kept or is_inked(ink, ruler, chosen, step)
+        } else {
+          not is_kept
+        }
+      }
+    }
+
+    crossing = joined.crossing_to(stroke, ink, longest_gap)
+    prove every ruler: List<Int>, chosen: Pen {
+      if is_ruler(ruler, kept.divisions()) {
+        line = joined.line_of(ruler, chosen, stroke)
+        adds_only_crossings(
+          joined.trail(ruler, chosen) + joined.way_of(ruler, chosen, stroke, crossing) + line,
+          trail_of(ruler, chosen, kept.strokes[..done]) + line,
+          longest_gap,
+        )
+      }
+    } by {
+      if is_ruler(ruler, kept.divisions()) {
+        one_more_line(
+          joined.trail(ruler, chosen),
+          trail_of(ruler, chosen, kept.strokes[..done]),
+          joined.way_of(ruler, chosen, stroke, crossing),
+          joined.line_of(ruler, chosen, stroke),
+          longest_gap,
+        )
+      }
+    }
+
+    joined.add_stroke(stroke, crossing)
+  }
+
+  joined
 }
 
-// The stroke's jump from `start` as one move, if that's short enough and its pen has all the steps.
-fn Stroke.crossing<Pen: Owned + Copy + Equal>(
-  self,
-  circle: Circle,
-  start: Position,
-  ink: Ink<Pen>,
-  longest_gap: Gap,
-) -> Move? {
-  move = try circle.move_to(@jump)
+// The next stroke's jump as one move, if the pen can stay down for it.
+fn Drawing.crossing_to(self, next: Stroke<Pen>, ink: Ink<Pen>, longest_gap: Gap) -> Move? {
+  proved require next.is_on(@circle)
+  claim if result is some(move) {
+    @can_cross(move, next) and -longest_gap <= move.steps <= longest_gap
+  }
+
+  claim every ruler: List<Int>, chosen: Pen {
+    if is_ruler(ruler, @divisions()) {
+      way = @way_of(ruler, chosen, next, result)
+      leads_on(@trail(ruler, chosen), way, @line_of(ruler, chosen, next), longest_gap)
+    }
+  }
+
+  claim every ruler: List<Int>, chosen: Pen, step: Step {
+    if is_ruler(ruler, @divisions()) and draws(@way_of(ruler, chosen, next, result), step) {
+      is_inked(ink, ruler, chosen, step)
+    }
+  }
+
+  last = try @strokes.last()
+  if last.pen != next.pen { return none }
+  move = try @circle.move_to(next.jump)
   if move.steps.abs() > longest_gap { return none }
-  run = Run.of(circle, start, move)
-  if ink.has_all(run.track.key(), @pen, run.span()) { move } else { none }
+  run = Run.of(@circle, @end, move)
+  if ink.has_all(run.track.key(), next.pen, run.span()) { move } else { none }
+}
+
+// Whether the move leads from the last stroke to the next, and their pens are equal.
+spec fn Drawing.can_cross(self, move: Move, next: Stroke<Pen>) -> Bool {
+  @strokes.last() is some(last)
+    and last.pen == next.pen
+    and move.direction < @divisions()
+    and move.steps != 0
+    and every ruler: List<Int> {
+      if is_ruler(ruler, @divisions()) {
+        move.steps * reading(ruler, move.direction) == measure(ruler, next.jump.terms)
+      }
+    }
+}
+
+spec fn is_inked<Pen: Owned + Copy + Equal>(
+  ink: Ink<Pen>,
+  ruler: [Int],
+  pen: Pen,
+  step: Step,
+) -> Bool {
+  any track: Track, number: Int {
+    ink.has(key_of(track), pen, number) and step == track.step(ruler, number)
+  }
+}
+
+// The trail that a crossing to the next stroke would add, and then the one that the stroke would.
+spec fn Drawing.way_of(
+  self,
+  ruler: [Int],
+  chosen: Pen,
+  next: Stroke<Pen>,
+  crossing: Move?,
+) -> List<Segment> {
+  move = crossing else return []
+  [segment_of(ruler, is_same_pen(next.pen, chosen), measure(ruler, @end.terms), move)]
+}
+
+spec fn Drawing.line_of(self, ruler: [Int], chosen: Pen, next: Stroke<Pen>) -> List<Segment> {
+  from = measure(ruler, @end.terms) + measure(ruler, next.jump.terms)
+  segments_of(ruler, is_same_pen(next.pen, chosen), from, next.moves)
+}
+
+// Draws a stroke whose jump is from this drawing's end. With a crossing, it continues the last one.
+fn Drawing.add_stroke(edit self, take stroke: Stroke<Pen>, crossing: Move?) {
+  proved require stroke.is_on(@circle) and if crossing is some(move) { @can_cross(move, stroke) }
+  claim @circle == old @circle
+  claim every ruler: List<Int> {
+    if is_ruler(ruler, @divisions()) {
+      measure(ruler, @end.terms) == measure(ruler, (old @end).terms) + reach(ruler, [old stroke])
+    }
+  }
+
+  claim every ruler: List<Int>, chosen: Pen {
+    if is_ruler(ruler, @divisions()) {
+      @trail(ruler, chosen)
+        == (old self).trail(ruler, chosen)
+          + (old self).way_of(ruler, chosen, old stroke, crossing)
+          + (old self).line_of(ruler, chosen, old stroke)
+    }
+  }
+
+  var end = @end.plus(stroke.jump, 1)
+  for done, move in stroke.moves {
+    invariant @circle.is_standard(end.terms) and every ruler: List<Int> {
+      if is_ruler(ruler, @divisions()) {
+        measure(ruler, end.terms)
+          == measure(ruler, @end.terms)
+            + measure(ruler, stroke.jump.terms)
+            + measure(ruler, stroke.moves[..done])
+      }
+    }
+
+    end = @circle.moved(end, move)
+  }
+
+  if crossing is some(move) {
+    edit moves = @strokes[@strokes.size - 1].moves
+    moves.push(move)
+    moves.extend(stroke.moves)
+  } else {
+    @strokes.push(stroke)
+  }
+
+  @end = end
 }
 
 // Draws the parts of a move that `ink` doesn't have in this pen, and notes them there.

@@ -217,6 +217,16 @@ pub fn Circle.moved(self, start: Position, move: Move) -> Position {
 // The one move that leads from the origin exactly to this position, or none if no move does. It
 // takes time by the position's terms, however many steps and divisions there are.
 pub fn Circle.move_to(self, target: Position) -> Move? {
+  claim if result is some(move) and @is_standard(target.terms) {
+    move.direction < @divisions and move.steps != 0
+  }
+
+  claim every ruler: List<Int> {
+    if result is some(move) and is_ruler(ruler, @divisions) {
+      move.steps * reading(ruler, move.direction) == measure(ruler, target.terms)
+    }
+  }
+
   first = try target.terms.first()
   if target.terms.size == 1 { return first }
 

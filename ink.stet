@@ -23,6 +23,12 @@ pub fn Ink.new() -> Ink<Pen> {
 
 // Whether the pen has drawn every step of the span.
 pub fn Ink.has_all(self, track: List<u8>, pen: Pen, span: Span) -> Bool {
+  claim every step: Int, chosen: Pen {
+    if result and span.has(step) and (pen == chosen or identical(pen, chosen)) {
+      @has(track, chosen, step)
+    }
+  }
+
   layers = @tracks.get(track) else return false
   layers.find_where(layer => layer.pen == pen) is some(at) and layers[at].coverage.has_all(span)
 }

@@ -3,8 +3,10 @@
 import ./exact { max_divisions }
 import ./meaning { Walker, branch_is_undone, open_saves, pose_of }
 import ./rulers { is_ruler, reading }
-import ./trail { Ends, are_lines_of, is_picked_up_once, times_drawn }
-import ./turtle { Command, Divisions, Drawing, Polyline, State, Turtle, positions_agree }
+import ./trail {
+  Ends, adds_only_crossings, are_lines_of, have_same_steps, is_picked_up_once, times_drawn,
+}
+import ./turtle { Command, Divisions, Drawing, Gap, Polyline, State, Turtle, positions_agree }
 
 // A turtle is called closed exactly when the moves that led it there add up to nothing.
 pub fn closes(divisions: Divisions, commands: [Command<Text>]) -> Bool {
@@ -32,6 +34,24 @@ pub fn lines(divisions: Divisions, commands: [Command<Text>]) -> List<Polyline<T
   var artist = Turtle<Text>.new(divisions, "black")
   artist.run(commands)
   artist.drawing.polylines()
+}
+
+// A longest gap keeps every move that's kept without one, and adds only crossings that are no
+// longer. Even with those, each pen has just the steps that it drew.
+pub fn gaps(drawing: Drawing<Text>, longest_gap: Gap) -> (Drawing<Text>, Drawing<Text>) {
+  claim every ruler: List<Int>, chosen: Text {
+    if is_ruler(ruler, drawing.divisions()) {
+      (plain, joined) = (result.0.trail(ruler, chosen), result.1.trail(ruler, chosen))
+      have_same_steps(joined, drawing.trail(ruler, chosen))
+        and if longest_gap == 0 {
+          joined == plain
+        } else {
+          adds_only_crossings(joined, plain, longest_gap)
+        }
+    }
+  }
+
+  (drawing.without_retraces(), drawing.without_retraces(longest_gap))
 }
 
 // An arranged drawing has each move just as often as the commands make it with that pen down, and

@@ -80,6 +80,53 @@ pub spec fn is_picked_up_once(trail: [Segment]) -> Bool {
   }
 }
 
+// Whether `joined` has all the moves of `kept`, in order and just as they were, and nothing else
+// but a crossing between some of them.
+pub spec fn adds_only_crossings(joined: [Segment], kept: [Segment], longest: Int) -> Bool {
+  last = kept.last() else return joined.is_empty()
+  (earlier, at) = (kept[..kept.size - 1], joined.size - 1)
+  at >= 0
+    and joined[at] == last
+    and (adds_only_crossings(joined[..at], earlier, longest)
+      or (at >= 2
+        and joined[at - 1].crosses(joined[at - 2], last, longest)
+        and adds_only_crossings(joined[..at - 1], earlier, longest)))
+}
+
+// Whether this is a short enough move from the end of one move to the start of another, in the pen
+// of both.
+pub spec fn Segment.crosses(self, before: Segment, after: Segment, longest: Int) -> Bool {
+  @from == before.to()
+    and @to() == after.from
+    and before.has_pen == @has_pen
+    and @has_pen == after.has_pen
+    and -longest <= @steps <= longest
+}
+
+// Whether `way` is nothing, or one crossing from the trail to the moves that follow.
+pub spec fn leads_on(trail: [Segment], way: [Segment], next: [Segment], longest: Int) -> Bool {
+  next.size >= 1
+    and (way.is_empty()
+      or (way.size == 1
+        and trail.size >= 1
+        and way[0].crosses(trail[trail.size - 1], next[0], longest)))
+}
+
+pub proof fn one_more_line(
+  joined: [Segment],
+  kept: [Segment],
+  way: [Segment],
+  line: [Segment],
+  longest: Int,
+) {
+  require adds_only_crossings(joined, kept, longest), leads_on(joined, way, line, longest)
+  claim adds_only_crossings(joined + way + line, kept + line, longest)
+
+  if line.size > 1 {
+    one_more_line(joined, kept, way, line[..line.size - 1], longest)
+  }
+}
+
 // One step of a move, by its two ends. It's the same step whichever way it's drawn.
 pub spec data Step { low: Int, high: Int }
 
