@@ -263,7 +263,6 @@ fn Drawing.joined(take self, ink: Ink<Pen>, longest_gap: Gap) -> Drawing<Pen> {
 
   var joined = Drawing<Pen>.new(@circle)
   for done, stroke in take @strokes {
-    invariant joined.circle == kept.circle
     invariant every ruler: List<Int>, chosen: Pen {
       if is_ruler(ruler, kept.divisions()) {
         so_far = trail_of(ruler, chosen, kept.strokes[..done])
