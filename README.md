@@ -45,7 +45,7 @@ A turtle starts at (0, 0) and faces along the x axis, with its pen down. y grows
 | `artist.state`, `artist.point()` | The exact position, the heading and the pen, and the position as floats. Only compare positions from turtles with the same divisions, since `==` can't tell the circles apart. |
 | `artist.drawing.polylines()` | The lines, each with its `pen`, `points`, `bounds` and `is_closed`. |
 | `artist.drawing.bounds()` | The rectangle around all the lines, or none if there are none. |
-| `artist.drawing.without_retraces()` | The drawing, less each step that an equal pen had already drawn, in either direction. |
+| `artist.drawing.without_retraces(longest_gap)` | The drawing, less each step that an equal pen had already drawn, in either direction. The pen stays down over gaps of up to `longest_gap` steps, which is 0 if it's left out. |
 | `artist.drawing.arranged(first, keep_direction)` | The same moves, in an order that suits a plotter. Both arguments can be left out. |
 | `artist.drawing.cost()` | Its number of `lines`, its `pen_changes` and its `travel` with the pen up. |
 
@@ -56,7 +56,37 @@ A circle can have up to 2,097,152 divisions, a turtle can move 10^18 steps in al
 A million random moves in degrees take about a second to draw and round, and another two seconds and 700 MB to rid of retraces. Three things cost much more:
 - **Many different directions.** A position has a number for each, so time grows with the moves times the directions, and so does the memory for removing retraces. For a polygon with 3,600 sides that's under 20 MB, but 36,000 sides take 1 GB, and 72,000 take 4 GB.
 - **Divisions with a large prime factor.** There, one step can need as many numbers as that prime, and each save copies them. At worst that's 32 MB for a command, whatever `max_commands` is, and a point can be off by a few parts in 10^8 of the steps moved. In degrees or seconds of arc, it's about 1 part in 10^15.
-- **Many different pens on one straight line.** Removing retraces compares each with the others, so 50,000 take a second, and 200,000 take half a minute.
+- **Many different pens on one straight line.** Removing retraces compares each with the others, so 50,000 take a second, and 200,000 take half a minute. Each gap that might be crossed along that line searches them too.
+
+## Keeping the pen down over short gaps
+Removing retraces chops lines up, and each lift can leave a blot or a thread to trim. Give it a `longest_gap`, a whole number of steps from 0 up, to spend a little more ink on fewer lifts. Unlike arranging, that keeps every move in its order and its direction.
+
+```stet
+import local/turtle { Command, Turtle }
+
+fn main() {
+  var artist = Turtle<Text>.new(360, "gold")
+  star: Command<Text> = :repeat(5, [:forward(100), :right(144)])
+  artist.run([:repeat(10, [star, :forward(100), :left(36)])])  // Each star retraces one side.
+
+  for gap in [0, 100] {
+    lines = artist.drawing.without_retraces(longest_gap: gap).cost().lines
+    Console.print("longest gap: {gap}, lines: {lines}")
+  }
+}
+```
+```text
+longest gap: 0, lines: 10
+longest gap: 100, lines: 1
+```
+Retraces are removed as usual. Then the pen stays down from a line to the very next one if all of these hold:
+- Their pens are equal.
+- One move, forward or back in any of the turtle's directions, leads exactly from the end of the first to the start of the second, and it has no more steps than `longest_gap`.
+- An equal pen draws every step of that move somewhere in the drawing, earlier or later. **So the pen never crosses blank paper, and a dashed line stays dashed.** But a crossing does ink those steps again, and so it can go on top of another color.
+
+The crossing is one move of its own, and both of its ends stay as points. The joined line may go on to join the next, and it's called closed like any other. The result has bounds and a cost, and can be arranged.
+
+A huge longest gap takes no more time to check than a small one. On a million moves, it adds about a fifth to the time for removing retraces, and about half if every move is a line of its own.
 
 ## Arranging for a plotter
 Lines come out in the order that they were drawn, which can waste a machine's time. `arranged` returns a new drawing in which each pen is picked up once, and draws the fewest lines possible. It keeps every move, so remove the retraces first if you don't want them.
@@ -98,7 +128,8 @@ They compare places by *rulers* (rulers.stet), which are all the ways to give ea
 - **Restoring brings back exactly the position, heading and pen that were saved,** and whether the pen was down. That holds across runs, inside one list, and at any depth of repeats.
 - **A turtle is called closed exactly when the moves that led it there cancel,** for every division of the circle.
 - **The polylines share out the drawing's moves, in order.** Each has moves of one pen that join end to end, and one more point than moves. It's called closed exactly when those moves cancel, and then its last point is the same as its first.
-- **Removing retraces leaves each pen with just the steps that it drew,** as every ruler sees them. None is lost, added or handed to a pen that isn't equal. That any retrace is removed is only tested, since a version that removed nothing would pass this too.
+- **Removing retraces leaves each pen with just the steps that it drew,** as every ruler sees them. None is lost, added or handed to a pen that isn't equal. That any retrace is removed is only tested, since a version that removed nothing would pass this too. This holds with any longest gap.
+- **A longest gap keeps every move that's kept without one,** at its place, with its pen or an equal one, and in the same order and direction. All that it adds are crossings. Each is one move, from the end of a kept move to the start of the next, in the pen of both, and **no crossing is longer than the longest gap.** That any gap is crossed is only tested.
 - **Arranging keeps every move exactly as often as it was drawn,** between the same two places and with its pen or an equal one, and adds none. If direction is kept, none is reversed. The search for the order isn't proved, so it's checked on every call that its answer has each move once and the right way round. What's proved of polylines holds for the result too, so its lines are joined and closed only at exactly the same place.
 - **In an arranged drawing, no other pen comes between two moves of one pen,** if that pen is equal to itself.
 - **A motif brings back the position and the heading after the repetitions that it's said to need, and no sooner,** from wherever the turtle stands. If the answer is none, no number of repetitions does.
@@ -110,9 +141,10 @@ proved.stet states several of these as laws about the calls that a user makes.
 ## What's only tested
 - That the float points are where the exact positions are, and are never NaN, and that bounds are no larger than they have to be.
 - That no retrace is left, and that what's kept has its order and its direction.
+- That the pen stays down over every gap where it can.
 - That a polyline ends only at a gap or a change of pen.
 - That arranging passes its own check, and makes the fewest lines possible. Also the order of its pens and its lines, and where each line starts.
 - A drawing's cost.
 - Which `Problem` a run fails with, and what it leaves behind.
 
-Positions are compared with polynomial arithmetic that shares no code with the package. Whole drawings are compared with a slow turtle that takes one step at a time, in degrees and on other circles of up to 720 divisions, and so are repetitions, in degrees and on small circles. Huge figures far from the origin are compared with small ones at it. Arranged drawings are checked against the rules by slow searches, and the number of lines against every order of up to six moves. Overflow and indexes that aren't proved safe are checked at run time.
+Positions are compared with polynomial arithmetic that shares no code with the package. Whole drawings are compared with a slow turtle that takes one step at a time, with and without retraces and crossings, in degrees and on other circles of up to 720 divisions, and so are repetitions, in degrees and on small circles. Huge figures far from the origin are compared with small ones at it. Arranged drawings are checked against the rules by slow searches, and the number of lines against every order of up to six moves. Overflow and indexes that aren't proved safe are checked at run time.
