@@ -120,7 +120,7 @@ lines: 12, pen changes: 1
 A million moves in degrees take about 4 seconds and 600 MB to arrange, as one figure or as spokes. As dashes that are scattered by a random walk, they take 10 to 20 seconds and 2.5 GB. The slowest shape that was found takes about half a minute: spokes that are drawn inward with their direction kept, and stop just short of their center. Very fine curves need as much memory as they do for removing retraces. All pens are compared with each other, wherever they draw, so 50,000 take a few seconds, and 200,000 take a minute.
 
 ## What's proved
-The proofs are about calls that don't panic, and all but the last are about those that succeed. They're checked for a few sample types of pen, one of which holds a float, and none of which has an `equals` of its own.
+The proofs are about the exact positions that a turtle and a drawing keep. **That the float points you get are at those positions is only tested.** The proofs say nothing about a call that panics, or about how long one takes, and only the last rule covers a call that fails. They're checked for a few sample types of pen, one of which holds a float, and none of which has an `equals` of its own.
 
 They compare places by *rulers* (rulers.stet), which are all the ways to give each direction a whole number so that regular polygons add up to zero. That two places are the same in the plane exactly when every ruler agrees is known algebra, which isn't checked here.
 
@@ -128,10 +128,10 @@ They compare places by *rulers* (rulers.stet), which are all the ways to give ea
 - **Restoring brings back exactly the position, heading and pen that were saved,** and whether the pen was down. That holds across runs, inside one list, and at any depth of repeats.
 - **A turtle is called closed exactly when the moves that led it there cancel,** for every division of the circle.
 - **The polylines share out the drawing's moves, in order.** Each has moves of one pen that join end to end, and one more point than moves. It's called closed exactly when those moves cancel, and then its last point is the same as its first.
-- **Removing retraces leaves each pen with just the steps that it drew,** as every ruler sees them. None is lost, added or handed to a pen that isn't equal. That any retrace is removed is only tested, since a version that removed nothing would pass this too. This holds with any longest gap.
-- **A longest gap keeps every move that's kept without one,** at its place, with its pen or an equal one, and in the same order and direction. All that it adds are crossings. Each is one move, from the end of a kept move to the start of the next, in the pen of both, and **no crossing is longer than the longest gap.** That any gap is crossed is only tested.
-- **Arranging keeps every move exactly as often as it was drawn,** between the same two places and with its pen or an equal one, and adds none. If direction is kept, none is reversed. The search for the order isn't proved, so it's checked on every call that its answer has each move once and the right way round. What's proved of polylines holds for the result too, so its lines are joined and closed only at exactly the same place.
-- **In an arranged drawing, no other pen comes between two moves of one pen,** if that pen is equal to itself.
+- **Removing retraces leaves each pen with just the steps that it drew,** with any longest gap. None is lost, added or handed to a pen that isn't equal. That doesn't say how often a step is drawn, so it's only tested that the retraces are gone.
+- **A longest gap keeps every move that's kept without one,** at its place, with its pen or an equal one, and in the same order and direction. All that it adds are crossings. Each is one move, from the end of a kept move to the start of the next, in the pen of both, and **no crossing is longer than the longest gap.** It's only tested that the pen stays down wherever it can.
+- **Arranging keeps every move exactly as often as it was drawn,** between the same two places and with its pen or an equal one, and adds none. If direction is kept, none is reversed. This rule is checked on every call: the search for the order isn't proved, and `arranged` panics if that search loses or repeats a move, or reverses one that it shouldn't. What's proved of polylines holds for the result too, so its lines are joined and closed only at exactly the same place.
+- **In an arranged drawing, no other pen comes between two moves of one pen,** unless that pen isn't equal to itself, as a NaN isn't. It's only tested that each pen draws the fewest lines.
 - **A motif brings back the position and the heading after the repetitions that it's said to need, and no sooner,** from wherever the turtle stands. If the answer is none, no number of repetitions does.
 - **The bounds of a polyline or a drawing hold all of its points,** if none of those is NaN.
 - **A run fails exactly when it would go past a limit, or restore with nothing saved.** The limits are those on travel, on nesting and on `max_commands`. The same goes for `repetitions_to_close`, which starts with no travel and no saves.
