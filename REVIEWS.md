@@ -70,3 +70,77 @@ README.md or NOTES.md names each of these, so I don't count them as bugs. I saw 
 - A million moves as hatching, dashes, one line over and over, nested squares, a spiral, a flower
   and a walk on a grid. Each call took under 6 s.
 - `stet add` in a new project, the README's three examples, which print what it says, and the demo.
+
+## 2027-01-06, second review, at f065751
+I found no wrong answer, lost step or panic. But a program that imports the package can't be
+released. The code hasn't changed since the review above, so its two bugs are still open.
+
+### Bugs
+**1. `stet release` fails in a program that uses the package, even the README's first example.**
+
+Input, with Stet 20270105-b000e3838: `stet new app tool`, and there
+`stet add PATH/TO/THIS/FOLDER local/turtle`. Delete the starter's src/rules.stet, src/main.tests and
+test/, put the README's first example in src/main.stet, and run `stet release`.
+
+Right: it writes out/main. SPEC.md asks for "a package that other programs import", and a release is
+how a Stet program ships.
+
+It builds nothing, and `stet prove` there fails on the same claims:
+```text
+deps/local.turtle/drawing.stet:80: not proved: the step on rulers.stet:62 isn't proved. …
+deps/local.turtle/drawing.stet:315: not proved: the step on rulers.stet:83 isn't proved. …
+The release wasn't built.
+```
+- A program that only makes a turtle, runs `[:forward(1)]` and prints `is_closed()` fails too, on
+  the first of those, with `Text` or `Int` pens.
+- With nine uses of other kinds of pen in one program, the release took 8.5 minutes on a shared
+  machine, and failed at batch.stet:64, drawing.stet:315 and ink.stet:26. The last was for a `Box`
+  of a record that holds a Map and a Set, and names no step in rulers.stet.
+- I found no way round. `--fresh --thorough` doesn't help, nor does marking the package `trusted`,
+  nor running `stet prove deps` first, though that passes.
+- The user's `stet build` passes, and so does `stet release` in the package's own folder.
+- With the same Stet, the example is released against 862fccf, and fails against 47a767a. Between
+  those is the ticket that added arranging.
+
+**2. Arranging a fine dashed curve takes twice the memory that the README says.** This is minor.
+
+Input: with 72,000 divisions, run this, and then call `drawing.arranged()`.
+```text
+[:repeat(72_000, [:pen_down, :forward(1), :pen_up, :forward(1), :left(1)])]
+```
+Right: 4 GB. README.md says that "very fine curves need as much memory as they do for removing
+retraces", and removing this one's takes 4.0 GB and 22 s.
+
+Arranging took 8.1 GB and 84 s. A solid circle of 36,000 sides that cycles through 256 pens took
+2.3 GB, against 1 GB. In one pen, it does take 1 GB.
+
+### For the owner to decide
+README.md or NOTES.md names each of these, so I don't count them as bugs. I saw each one.
+- **Removing retraces can change the color that shows, even with no gap.** With 4 divisions: red,
+  forward 2; blue, back 2; red, forward 2. It's red as drawn, and blue afterward. Only NOTES.md says
+  so. README.md warns of this just for crossings and arranging.
+- **`max_commands` doesn't make someone else's commands safe to run.** In seconds of arc, with a limit
+  of 60,000, `[:repeat(10_000, [:forward(1), :left(1)]), :repeat(1_000_000, [:save])]` took 5 GB in
+  2 s before it was refused. README.md says that saves are costly only for divisions with a large
+  prime factor, and 1,296,000 has none. With 2,097,143, right 1, forward 1 and 200 saves took 6.7 GB.
+- **Many pens on one straight line slow every later move on it.** A step in each of 10,000 `Text`
+  pens, and then a million dashes in the last, took 34 s to rid of retraces, and 67 s with a huge
+  longest gap. With one pen, that's 0.6 s and 1 s. It's like bug 2 of the first review, in another
+  call.
+- **Positions from different circles compare wrongly, with no warning.** After left 1, forward 10,
+  turtles with 4 and 360 divisions have equal positions, though they're at (0, 10) and about
+  (10, 0.17). When both are at (0, 10), their positions aren't equal.
+
+### What I tried
+- 1,800 random figures on nine circles of 21,600 to 2,097,152 divisions, among them prime powers,
+  odd ones, 510,510 and 720,720, against a new model in Python. It checked points, closing, retraces,
+  about 9,000 crossings, and the moves left by arranging twice. Two thirds of the commands ran in a
+  repeat that then failed, and a copy of the turtle was changed after each. All agreed.
+- Pens that are variants, tuples, arrays, Bools, empty records, Maps and Sets in different orders,
+  and those in a `Box` or a `Frozen`. Positions as the keys of a Set. Repeats nested 128, 129 and
+  1,000 deep.
+- Naming 50,000 pens in `first`, in reverse: 15 s, against 8 s with none named.
+- Half a million to a million moves as a tree, an Euler spiral, a sunflower, nested pentagons, turned
+  squares, and spokes on circles of 720,720 and 1,000,003 divisions. Each call took under 3 s.
+
+I didn't try JavaScript or Wasm builds.
