@@ -26,4 +26,8 @@ check_release() (
   echo "$2" | diff - printed.txt
 )
 
-readme_block stet 1 | check_release example_1 "$(readme_block text 1)"
+for number in $(seq "$(grep -c '^```stet' README.md)"); do
+  readme_block stet "$number" | check_release "example_$number" "$(readme_block text "$number")"
+done
+
+check_release every_call done < test/helpers/every_call.txt
