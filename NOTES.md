@@ -21,6 +21,7 @@
 11. Every move that's kept with no longest gap is still there with one, in the same order and
     direction.
 12. No crossing is longer than the longest gap that I gave.
+13. A program that imports the package can be released, with any type of pen and no extra step.
 
 ## Other rules
 - A polyline ends only where the next move that's drawn starts somewhere else or has another pen.

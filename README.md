@@ -146,5 +146,6 @@ proved.stet states several of these as laws about the calls that a user makes.
 - That arranging passes its own check, and makes the fewest lines possible. Also the order of its pens and its lines, and where each line starts.
 - A drawing's cost.
 - Which `Problem` a run fails with, and what it leaves behind.
+- That a program that imports the package can be released. That's tried with the examples above, and with ten types of pen.
 
 Positions are compared with polynomial arithmetic that shares no code with the package. Whole drawings are compared with a slow turtle that takes one step at a time, with and without retraces and crossings, in degrees and on other circles of up to 720 divisions, and so are repetitions, in degrees and on small circles. Huge figures far from the origin are compared with small ones at it. Arranged drawings are checked against the rules by slow searches, and the number of lines against every order of up to six moves. Overflow and indexes that aren't proved safe are checked at run time.

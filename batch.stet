@@ -61,9 +61,11 @@ pub fn Batch.new(take pen: Pen) -> Batch<Pen> {
 
 // Adds moves that follow one another, and takes `position` from their start to their end.
 pub fn Batch.add(edit self, circle: Circle, edit position: Position, moves: [Move]) {
-  proved require @is_on(circle) and circle.is_standard(position.terms)
-  proved require every move in moves { move.direction < circle.divisions and move.steps != 0 }
-  claim identical(@pen, old @pen) and @is_on(circle) and circle.is_standard(position.terms)
+  spec fits_circle = (old self).is_on(circle)
+    and circle.is_standard((old position).terms)
+    and every move in moves { move.direction < circle.divisions and move.steps != 0 }
+  claim identical(@pen, old @pen)
+  claim if fits_circle { @is_on(circle) and circle.is_standard(position.terms) }
   claim every ruler: List<Int> {
     if is_ruler(ruler, circle.divisions) {
       measure(ruler, position.terms) == measure(ruler, (old position).terms) + measure(ruler, moves)
@@ -79,7 +81,8 @@ pub fn Batch.add(edit self, circle: Circle, edit position: Position, moves: [Mov
 
   var from = @places.number(position)
   for done, move in moves {
-    invariant identical(@pen, old @pen) and @is_on(circle) and circle.is_standard(position.terms)
+    invariant identical(@pen, old @pen)
+    invariant if fits_circle { @is_on(circle) and circle.is_standard(position.terms) }
     invariant from < @places.all.size and @places.all[from] == position
     invariant every ruler: List<Int> {
       if is_ruler(ruler, circle.divisions) {
@@ -141,8 +144,7 @@ fn is_route_of(route: [Leg], edges: [Edge], keep_direction: Bool) -> Bool {
 
 // The move that a leg stands for, with its start.
 pub fn Batch.move_along(self, circle: Circle, leg: Leg) -> (Position, Move) {
-  proved require @is_on(circle) and leg.edge < @pieces.size
-  claim circle.can_make(result.0, result.1) and result.1.steps != 0
+  claim if @is_on(circle) { circle.can_make(result.0, result.1) and result.1.steps != 0 }
   claim every ruler: List<Int>, ends: Ends {
     if is_ruler(ruler, circle.divisions) and (not ends.is_directed or @is_forward(leg)) {
       has_ends(result, ruler, ends) == @has_at(leg.edge, ruler, ends)

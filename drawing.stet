@@ -1,16 +1,10 @@
 // The trail that a turtle leaves. It's kept as exact moves, and only rounded on the way out.
+//
+// This is a part of turtle.stet so that `Drawing.add` can be private. If a `pub` or `internal`
+// function had a `proved require`, each user's release would have to prove it again, and most of
+// the package's claims with it, for that user's type of pen.
 
-import ./batch { Batch }
-import ./chains { Leg }
-import ./exact { Circle, Move, Position, equal_if_same_place }
-import ./ink { Ink }
-import ./plane { Bounds, Point, Projector, are_numbers, distance }
-import ./rulers { is_ruler, measure, reading, truly_closes }
-import ./track { Run, Track, key_of, keys_differ, makes }
-import ./trail {
-  Ends, Segment, Step, adds_only_crossings, are_lines_of, draws, have_same_steps, is_picked_up_once,
-  is_same_pen, leads_on, one_more_line, segment_of, segments_of, times_drawn,
-}
+part of turtle
 
 // An unbroken line in one pen. It has at least two points, and one for the end of each move.
 pub data Polyline<Pen: Owned> {
@@ -69,14 +63,14 @@ internal spec fn Drawing.trail(self, ruler: [Int], pen: Pen) -> List<Segment> {
 
 internal spec fn Drawing.divisions(self) -> Int { @circle.divisions }
 
-internal spec fn Drawing.is_on(self, circle: Circle) -> Bool { @circle == circle }
+spec fn Drawing.is_on(self, circle: Circle) -> Bool { @circle == circle }
 
-internal fn Drawing.new(circle: Circle) -> Drawing<Pen> {
+fn Drawing.new(circle: Circle) -> Drawing<Pen> {
   Drawing { circle, strokes: [], end: Position.origin() }
 }
 
 // Draws a move. It continues the last stroke if that ends at `start` and has the same pen.
-internal fn Drawing.add(edit self, pen: Pen, start: Position, move: Move) {
+fn Drawing.add(edit self, pen: Pen, start: Position, move: Move) {
   proved require @circle.can_make(start, move)
   claim @circle == old @circle
   claim if move.steps == 0 { identical(self, old self) }
@@ -688,6 +682,6 @@ fn Stroke.polyline<Pen: Owned + Copy + Equal>(
   }
 
   proof equal_if_same_place(circle, position.terms, start.terms)
-  bounds = plane.bounds_of(points)
+  bounds = bounds_of(points)
   Polyline { pen: @pen, points, bounds, is_closed: position == start }
 }

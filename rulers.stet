@@ -5,7 +5,7 @@
 // A walk that measures zero by every ruler is, up to a factor, a sum of regular polygons. So it
 // truly closes.
 
-import ./exact { Direction, Move }
+import ./exact { Direction, Move, max_divisions }
 
 pub spec fn reading(ruler: [Int], direction: Int) -> Int {
   opaque
@@ -49,10 +49,11 @@ pub spec fn is_same_place(a: [Move], b: [Move], divisions: Int) -> Bool {
 }
 
 // The other sides of a regular polygon add up to a step back along the first.
-pub proof fn other_sides_cancel(ruler: [Int], first: Int, others: [Direction]) {
+pub proof fn other_sides_cancel(ruler: [Int], first: Direction, others: [Direction]) {
   spec sides = others.size + 1
 
-  require is_ruler(ruler, ruler.size), ruler.size > 0, sides >= 2, ruler.size % sides == 0
+  require is_ruler(ruler, ruler.size), 1 <= ruler.size <= max_divisions
+  require sides >= 2, ruler.size % sides == 0
   require every i in 0..others.size {
     others[i] == (first + (i + 1) * (ruler.size / sides)).floor_mod(ruler.size)
   }
@@ -76,7 +77,7 @@ proof fn sides_so_far(ruler: [Int], first: Int, turn: Int, others: [Direction]) 
 }
 
 // A step there and a step back make a polygon with two sides.
-pub proof fn opposites_cancel(ruler: [Int], direction: Int) {
+pub proof fn opposites_cancel(ruler: [Int], direction: Direction) {
   require is_ruler(ruler, ruler.size), ruler.size % 2 == 0
   claim reading(ruler, direction + ruler.size / 2) == -reading(ruler, direction)
 

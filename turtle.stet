@@ -6,27 +6,32 @@
 
 pub module
 
+part drawing
+
+import ./batch { Batch }
+import ./chains { Leg }
 import ./demands {
   a_part_asks_no_more, are_within_limits, can_spend, depth_of, has_spent, travel_of, work_of,
 }
-import ./drawing
 import ./exact { Circle, equal_if_same_place }
+import ./ink { Ink }
 import ./meaning {
   Walker, fails_if_a_part_does, fails_if_a_pass_does, grew_by, open_saves, pose_of,
 }
 import ./motifs { comes_back, drifts_away, has_effect, is_back_after }
-import ./plane
-import ./rulers { fits, is_ruler, is_same_place, measure, truly_closes }
+import ./plane { Projector, are_numbers, bounds_of, distance }
+import ./rulers { fits, is_ruler, is_same_place, measure, reading, truly_closes }
 import ./stars { turned_ruler }
+import ./track { Run, Track, key_of, keys_differ, makes }
+import ./trail {
+  Ends, Segment, Step, adds_only_crossings, are_lines_of, draws, have_same_steps, is_picked_up_once,
+  is_same_pen, leads_on, one_more_line, segment_of, segments_of, times_drawn,
+}
 
 pub type Divisions = exact.Divisions
 pub type Direction = exact.Direction
 pub type Move = exact.Move
 pub type Position = exact.Position
-pub type Drawing<Pen: Owned + Copy + Equal> = drawing.Drawing<Pen>
-pub type Polyline<Pen: Owned> = drawing.Polyline<Pen>
-pub type Cost = drawing.Cost
-pub type Gap = drawing.Gap
 pub type Point = plane.Point
 pub type Bounds = plane.Bounds
 
@@ -143,7 +148,7 @@ pub fn Turtle.is_closed(self) -> Bool {
 
 // Where the turtle is, rounded as the points of a polyline are.
 pub fn Turtle.point(self) -> Point {
-  var projector = plane.Projector.new(@circle.divisions)
+  var projector = Projector.new(@circle.divisions)
   projector.point(@state.position)
 }
 
