@@ -123,10 +123,54 @@ test "a crossing goes over steps that its pen draws later, but not over another 
     == ["red 0,0 1,0", "red 3,0 4,0", "blue 0,0 4,0"]
 }
 
-test "a crossing can put its pen back on top of another" {
-  drawing = drawn(4, [:forward(2), :pen("blue"), :back(2), :pen("red"), :back(1), :forward(4)])
-  expect outline(drawing.without_retraces(3))
-    == ["red 0,0 2,0", "blue 2,0 0,0", "red 0,0 -1,0 2,0 3,0"]
+test "the pen lifts where a crossing would hide another color" {
+  start: Commands = [:forward(2), :pen("blue"), :back(2), :pen("red"), :back(1)]
+  drawing = drawn(4, start + [each(:pen_up, :pen_down), :forward(3), :pen_down, :forward(1)])
+  expect outline(drawing.without_retraces(each(0, 3)))
+    == ["red 0,0 2,0", "blue 2,0 0,0", "red 0,0 -1,0", "red 2,0 3,0"]
+}
+
+test "a pen that draws there only later doesn't stop a crossing" {
+  red: Commands = [:forward(2), :back(3), :pen_up, :forward(3), :pen_down, :forward(1)]
+  expect outline(drawn(4, red + [:pen("blue"), :back(3)]).without_retraces(3))
+    == ["red 0,0 2,0 0,0 -1,0 2,0 3,0", "blue 3,0 0,0"]
+}
+
+fn red_lines_after(blue: Commands) -> List<Text> {
+  red: Commands = [:restore, :forward(3), :back(3), :left(1), :forward(1)]
+  outline(drawn(4, [Command<Text>.save, :pen("blue")] + blue + red).without_retraces(3))[1..]
+}
+
+test "another pen's step stops a crossing, even if it has since been covered" {
+  expect red_lines_after([:forward(1)]) == ["red 0,0 3,0", "red 0,0 0,1"]
+}
+
+test "a pen that only meets a crossing doesn't stop it" {
+  across: Commands = [:pen_up, :forward(1), :left(1), :back(1), :pen_down, :forward(2)]
+  expect red_lines_after(across) == ["red 0,0 3,0 0,0 0,1"]
+  expect red_lines_after([:back(2)]) == ["red 0,0 3,0 0,0 0,1"]
+}
+
+test "a pen that overlaps a crossing, but shares no whole step, doesn't stop it" {
+  // Blue starts sqrt(2) along the x axis.
+  detour: Commands = [:save, :pen_up, :left(1), :forward(1), :right(2), :forward(1), :left(1)]
+  blue: Commands = [:pen_down, :pen("blue"), :forward(1), :restore]
+  drawing = drawn(8, detour + blue + [:forward(3), :back(3), :left(2), :forward(1)])
+  expect outline(drawing.without_retraces(3)) == ["blue 1.414,0 2.414,0", "red 0,0 3,0 0,0 0,1"]
+}
+
+test "another pen's crossing doesn't stop one, if both draw there only later" {
+  blue: Commands = [:pen("blue")] + dashes
+  drawing = drawn(4, dashes + blue + [:pen("red"), :forward(4), :pen("blue"), :back(4)])
+  expect outline(drawing.without_retraces(2))
+    == ["red 0,0 1,0 3,0 4,0", "blue 0,0 1,0 3,0 4,0", "red 1,0 3,0", "blue 3,0 1,0"]
+}
+
+test "a pen that isn't equal to itself stops a crossing, and an equal pen doesn't" {
+  (earlier, lines) = each((0.0 / 0.0, 4), (-0.0, 1))
+  var artist = Turtle<F64>.new(4, earlier)
+  artist.run([:forward(1), :pen(0.0), :back(1), :forward(3), :back(3), :left(1), :forward(1)])
+  expect artist.drawing.without_retraces(3).cost().lines == lines
 }
 
 test "equal pens are joined under the first, and a pen that isn't equal to itself never is" {
