@@ -1,5 +1,6 @@
 // Examples of keeping the pen down over short gaps, through the calls that a user makes.
 
+import random
 import ./turtle { Command, Cost, Divisions, Drawing, Gap, Turtle, max_travel }
 
 type Commands = List<Command<Text>>
@@ -195,3 +196,38 @@ test "the longest gap is exact at the limit of travel" {
 }
 
 test "a gap can't be negative" { expect Gap.of(-1) is none }
+
+// The pen that shows on each step of a drawing with 4 divisions, by the sum of the step's two ends.
+fn picture(drawing: Drawing<Text>) -> Map<(Int, Int), Text> {
+  var on_top = Map<(Int, Int), Text>()
+  for line in drawing.polylines() {
+    corners = line.points.map(point => (whole(point.x), whole(point.y)))
+    var at = corners[0]
+    for corner in corners {
+      while at != corner {
+        next = (at.0 + (corner.0 - at.0).sign(), at.1 + (corner.1 - at.1).sign())
+        on_top[(at.0 + next.0, at.1 + next.1)] = line.pen
+        at = next
+      }
+    }
+  }
+
+  on_top
+}
+
+fn whole(number: F64) -> Int {
+  number.to_int() else panic("right angles give whole numbers")
+}
+
+test "each step has the same pen on top with a longest gap as with none" (seed: u32) {
+  var rng = random.new(seed), commands = Commands()
+  for _ in 0..20 {
+    if rng.below(3) == 0 { commands.push(:pen(["red", "blue", "gold"][rng.below(3)])) }
+    commands.extend([:save, :left(rng.below(4)), :pen_up, :forward(rng.below(8)), :pen_down])
+    commands.extend([:forward(rng.below(9) - 4), :left(1), :forward(rng.below(2)), :restore])
+    drawing = drawn(4, commands)
+    for gap in [2, Int.max_value()] {
+      expect picture(drawing.without_retraces(gap)) == picture(drawing.without_retraces())
+    }
+  }
+}

@@ -53,11 +53,14 @@ fn Model.walk(edit self, steps: Int) {
   }
 }
 
-fn Step.retraces(self, other: Step) -> Bool {
-  ends = (@from.exact, @to.exact)
-  @color == other.color
-    and (ends == (other.from.exact, other.to.exact) or ends == (other.to.exact, other.from.exact))
+fn Step.lies_on(self, other: Step) -> Bool {
+  (@from.exact == other.from.exact and @to.exact == other.to.exact)
+    or (@from.exact == other.to.exact and @to.exact == other.from.exact)
 }
+
+fn Step.retraces(self, other: Step) -> Bool { @color == other.color and @lies_on(other) }
+
+fn Step.hides(self, other: Step) -> Bool { @color != other.color and @lies_on(other) }
 
 fn first_drawings(steps: [Step]) -> List<Step> {
   var kept = List<Step>()
@@ -104,17 +107,19 @@ fn way_between(ring: Ring, last: Step, next: Step) -> List<Step>? {
 }
 
 fn with_crossings(ring: Ring, kept: [Step], longest_gap: Int) -> List<Step> {
-  var steps = List<Step>()
+  var steps = List<Step>(), earlier = List<Step>()
   for line in unbroken_lines(kept) {
     if steps.last() is some(last)
         and last.color == line[0].color
         and way_between(ring, last, line[0]) is some(way)
         and way.size <= longest_gap
-        and way.all(step => kept.any(drawn => step.retraces(drawn))) {
+        and way.all(step => kept.any(drawn => step.retraces(drawn)))
+        and not way.any(step => earlier.any(drawn => step.hides(drawn))) {
       steps.extend(way)
     }
 
     steps.extend(line)
+    earlier.extend(line)
   }
 
   steps
