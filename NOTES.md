@@ -1,10 +1,7 @@
 # Notes
 
 ## Open questions
-- Should a longest gap also cross paper that its pen never drew on, such as the spaces in a dashed
-  line? The ticket "Keep the pen down over short gaps" would, read alone, but that adds steps, and
-  the ticket doesn't name rule 4. So rule 4 stands, and the pen lifts there. All of the ticket's
-  cases come out as it says. To allow it, rules 4 and 5 would need an exception for crossings.
+None.
 
 ## Rules that must always hold
 1. A path is called closed only when it ends exactly where it starts, however small the gap.
@@ -22,6 +19,7 @@
     direction.
 12. No crossing is longer than the longest gap that I gave.
 13. A program that imports the package can be released, with any type of pen and no extra step.
+14. Each whole step has the same pen on top with a longest gap as with none.
 
 ## Other rules
 - A polyline ends only where the next move that's drawn starts somewhere else or has another pen.
@@ -35,13 +33,14 @@
 - Moves with the pen up count toward the limit on travel, and a restore doesn't give any back.
 - Back at its start includes the heading, so a closed triangle without its last turn takes 3
   repetitions, not 1.
-- The first copy of a retraced step stays. So red, then blue, then red again leaves blue on top,
-  unless a red crossing then goes over it.
+- The first copy of a retraced step stays. So red, then blue, then red again leaves blue on top.
 - Only whole steps are retraced. Overlapping moves that share none both stay whole.
 - Removing retraces can split a polyline, and the pieces of a closed one may be open.
 - With a longest gap, the pen stays down from a line to the very next one if their pens are equal,
   one move of no more than that many steps leads exactly from the one to the other, and an equal pen
   draws every step of that move somewhere in the drawing, earlier or later.
+- The pen lifts if a pen that isn't equal drew any whole step of the crossing earlier, even one that
+  has since been covered. Only the turtle's own moves count for that, and not other crossings.
 - A crossing is one move of its own, forward or back. None comes before the first line or after the
   last, and a joined line is called closed like any other.
 - A pen that isn't equal to itself, such as a NaN, gives each move its own polyline, and never

@@ -82,7 +82,8 @@ longest gap: 100, lines: 1
 Retraces are removed as usual. Then the pen stays down from a line to the very next one if all of these hold:
 - Their pens are equal.
 - One move, forward or back in any of the turtle's directions, leads exactly from the end of the first to the start of the second, and it has no more steps than `longest_gap`.
-- An equal pen draws every step of that move somewhere in the drawing, earlier or later. **So the pen never crosses blank paper, and a dashed line stays dashed.** But a crossing does ink those steps again, and so it can go on top of another color.
+- An equal pen draws every step of that move somewhere in the drawing, earlier or later. **So the pen never crosses blank paper, and a dashed line stays dashed.**
+- No other pen has drawn a whole step of that move earlier in the drawing, even one that has since been covered. **So each whole step has the same pen on top as with no longest gap.** A pen that draws there only later doesn't stop the crossing. Nor does one that meets or overlaps it without sharing a whole step, so a crossing can still cover that one.
 
 The crossing is one move of its own, and both of its ends stay as points. The joined line may go on to join the next, and it's called closed like any other. The result has bounds and a cost, and can be arranged.
 
@@ -141,7 +142,7 @@ proved.stet states several of these as laws about the calls that a user makes.
 ## What's only tested
 - That the float points are where the exact positions are, and are never NaN, and that bounds are no larger than they have to be.
 - That no retrace is left, and that what's kept has its order and its direction.
-- That the pen stays down over every gap where it can.
+- That the pen stays down over every gap where it can, and that no crossing changes which pen is on top of a whole step.
 - That a polyline ends only at a gap or a change of pen.
 - That arranging passes its own check, and makes the fewest lines possible. Also the order of its pens and its lines, and where each line starts.
 - A drawing's cost.

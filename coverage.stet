@@ -45,6 +45,11 @@ pub fn Coverage.has_all(self, span: Span) -> Bool {
   first_touching(@spans, span) is some(drawn) and drawn.low <= span.low and span.high <= drawn.high
 }
 
+// Whether any step of the span is covered. Meeting it end to end isn't enough.
+pub fn Coverage.has_any(self, span: Span) -> Bool {
+  @spans.iter().at_least(span.low + 1).first() is some(entry) and entry.value < span.high
+}
+
 // Covers a span, and returns the parts of it that weren't covered before, in ascending order.
 pub fn Coverage.cover(edit self, span: Span) -> List<Span> {
   claim every step: Int {

@@ -31,6 +31,7 @@ test "a span is covered just when each of its steps is" (spans: [(Place, Length)
   for (low, length) in spans {
     steps = List.filled_by(length, i => low + i)
     expect coverage.has_all(Span { low, high: low + length }) == steps.all(step => seen.has(step))
+    expect coverage.has_any(Span { low, high: low + length }) == steps.any(step => seen.has(step))
     _ = coverage.add(low, low + length)
     seen.extend(steps)
   }

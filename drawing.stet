@@ -171,7 +171,8 @@ pub type Gap = Int where it >= 0
 // that's partly retraced is cut down to its new parts. What's left keeps its order and direction.
 //
 // The pen then stays down from a line to the next if one move of up to `longest_gap` steps leads
-// there, and their pens are equal. It only crosses steps that it draws anyway, so none is added.
+// there, and their pens are equal. It only crosses steps that it draws anyway, so none is added,
+// and never one that another pen drew earlier, so none is hidden.
 pub fn Drawing.without_retraces(self, longest_gap: Gap = 0) -> Drawing<Pen> {
   claim result.divisions() == @divisions()
 
@@ -255,7 +256,7 @@ fn Drawing.joined(take self, ink: Ink<Pen>, longest_gap: Gap) -> Drawing<Pen> {
     }
   }
 
-  var joined = Drawing<Pen>.new(@circle)
+  var joined = Drawing<Pen>.new(@circle), past = Past.new()
   for done, stroke in take @strokes {
     invariant every ruler: List<Int>, chosen: Pen {
       if is_ruler(ruler, kept.divisions()) {
@@ -276,7 +277,7 @@ fn Drawing.joined(take self, ink: Ink<Pen>, longest_gap: Gap) -> Drawing<Pen> {
       }
     }
 
-    crossing = joined.crossing_to(stroke, ink, longest_gap)
+    crossing = joined.crossing_to(stroke, ink, past, longest_gap)
     prove every ruler: List<Int>, chosen: Pen {
       if is_ruler(ruler, kept.divisions()) {
         line = joined.line_of(ruler, chosen, stroke)
@@ -298,6 +299,7 @@ fn Drawing.joined(take self, ink: Ink<Pen>, longest_gap: Gap) -> Drawing<Pen> {
       }
     }
 
+    past.advance(ink, stroke.moves.size)  // Each move that was kept made one mark.
     joined.add_stroke(stroke, crossing)
   }
 
@@ -305,7 +307,13 @@ fn Drawing.joined(take self, ink: Ink<Pen>, longest_gap: Gap) -> Drawing<Pen> {
 }
 
 // The next stroke's jump as one move, if the pen can stay down for it.
-fn Drawing.crossing_to(self, next: Stroke<Pen>, ink: Ink<Pen>, longest_gap: Gap) -> Move? {
+fn Drawing.crossing_to(
+  self,
+  next: Stroke<Pen>,
+  ink: Ink<Pen>,
+  past: Past,
+  longest_gap: Gap,
+) -> Move? {
   proved require next.is_on(@circle)
   claim if result is some(move) {
     @can_cross(move, next) and -longest_gap <= move.steps <= longest_gap
@@ -329,7 +337,7 @@ fn Drawing.crossing_to(self, next: Stroke<Pen>, ink: Ink<Pen>, longest_gap: Gap)
   move = try @circle.move_to(next.jump)
   if move.steps.abs() > longest_gap { return none }
   run = Run.of(@circle, @end, move)
-  if ink.has_all(run.track.key(), next.pen, run.span()) { move } else { none }
+  if ink.may_cross(run.track.key(), next.pen, run.span(), past) { move } else { none }
 }
 
 // Whether the move leads from the last stroke to the next, and their pens are equal.

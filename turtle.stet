@@ -14,7 +14,7 @@ import ./demands {
   a_part_asks_no_more, are_within_limits, can_spend, depth_of, has_spent, travel_of, work_of,
 }
 import ./exact { Circle, equal_if_same_place }
-import ./ink { Ink }
+import ./ink { Ink, Past }
 import ./meaning {
   Walker, fails_if_a_part_does, fails_if_a_pass_does, grew_by, open_saves, pose_of,
 }
