@@ -54,8 +54,8 @@ Only whole steps count as retraced. Two moves that overlap but share no whole st
 A circle can have up to 2,097,152 divisions, a turtle can move 10^18 steps in all, and repeats can nest 128 deep.
 
 A million random moves in degrees take about a second to draw and round, and another two seconds and 700 MB to rid of retraces. Three things cost much more:
-- **Many different directions.** A position has a number for each, so time grows with the moves times the directions, and so does the memory for removing retraces. For a polygon with 3,600 sides that's under 20 MB, but 36,000 sides take 1 GB, and 72,000 take 4 GB.
-- **Divisions with a large prime factor.** There, one step can need as many numbers as that prime, and each save copies them. At worst that's 32 MB for a command, whatever `max_commands` is, and a point can be off by a few parts in 10^8 of the steps moved. In degrees or seconds of arc, it's about 1 part in 10^15.
+- **Many different directions.** A position has a number for each, so time grows with the moves times the directions, and so does the memory for removing retraces. For a polygon with 3,600 sides that's under 20 MB, but 36,000 sides take 1 GB, and 72,000 take 4 GB. A save takes time by the directions too, but it only keeps memory for the moves since the save before it, apart from at most eight that hold a whole position.
+- **Divisions with a large prime factor.** There, one step can need as many numbers as that prime, and a save after that step keeps them. At worst that's 32 MB for a command, whatever `max_commands` is, and a point can be off by a few parts in 10^8 of the steps moved. In degrees or seconds of arc, it's about 1 part in 10^15.
 - **Many different pens on one straight line.** Removing retraces compares each with the others, so 50,000 take a second, and 200,000 take half a minute. Each gap that might be crossed along that line searches them too.
 
 ## Keeping the pen down over short gaps
@@ -146,6 +146,7 @@ proved.stet states several of these as laws about the calls that a user makes.
 - That a polyline ends only at a gap or a change of pen.
 - That arranging passes its own check, and makes the fewest lines possible. Also the order of its pens and its lines, and where each line starts.
 - A drawing's cost.
+- How much memory saves take.
 - Which `Problem` a run fails with, and what it leaves behind.
 - That a program that imports the package can be released. That's tried with the examples above, and with ten types of pen.
 

@@ -6,7 +6,7 @@
 
 pub module
 
-part drawing
+part drawing, saves
 
 import ./batch { Batch }
 import ./chains { Leg }
@@ -86,12 +86,11 @@ type Travel = Int where 0 <= it <= max_travel
 pub type Turtle<Pen: Owned + Copy + Equal> {
   circle: Circle,
   traveled: Travel,
-  saved: List<State<Pen>>,
+  saved: Saves<Pen>,
   pub readonly state: State<Pen>,
   pub readonly drawing: Drawing<Pen>,
 }
-  claim @drawing.is_on(@circle) and @state.is_on(@circle)
-  claim every each in @saved { each.is_on(@circle) }
+  claim @drawing.is_on(@circle) and @state.is_on(@circle) and @saved.circle == @circle
 
 // The turtle starts at the origin and faces along the x axis, with its pen down.
 pub fn Turtle.new(divisions: Divisions, take pen: Pen) -> Turtle<Pen> {
@@ -102,7 +101,8 @@ pub fn Turtle.new(divisions: Divisions, take pen: Pen) -> Turtle<Pen> {
 
   circle = Circle.new(divisions)
   state = State { position: Position.origin(), heading: 0, pen, is_pen_down: true }
-  Turtle { circle, traveled: 0, saved: [], state, drawing: Drawing<Pen>.new(circle) }
+  saved = Saves<Pen>.new(circle)
+  Turtle { circle, traveled: 0, saved, state, drawing: Drawing<Pen>.new(circle) }
 }
 
 // Carries out the commands in order. If one fails, the turtle stays as it was just before that one,
@@ -112,7 +112,10 @@ pub fn Turtle.new(divisions: Divisions, take pen: Pen) -> Turtle<Pen> {
 // command counts each time that it's reached, and so does each pass of a repeat.
 pub fn Turtle.run(edit self, commands: [Command<Pen>], max_commands: Size? = none) fails Problem {
   claim @circle == old @circle
-  claim if succeeds and open_saves(commands) is some(open) { grew_by(old @saved, @saved, open) }
+  claim if succeeds and open_saves(commands) is some(open) {
+    grew_by(old @saved.all, @saved.all, open)
+  }
+
   claim if succeeds and commands is [:save] { @has_saved(old self) }
   claim if succeeds and commands is [:restore] { @has_restored(old self) }
   claim every ruler: List<Int>, chosen: Pen {
@@ -232,7 +235,10 @@ fn Turtle.run_nested(edit self, commands: [Command<Pen>], nesting: Int, edit bud
     fails Problem {
   proved require 0 <= nesting <= max_nesting
   claim @circle == old @circle
-  claim if succeeds and open_saves(commands) is some(open) { grew_by(old @saved, @saved, open) }
+  claim if succeeds and open_saves(commands) is some(open) {
+    grew_by(old @saved.all, @saved.all, open)
+  }
+
   claim if succeeds and commands is [:save] { @has_saved(old self) }
   claim if succeeds and commands is [:restore] { @has_restored(old self) }
   claim every ruler: List<Int>, chosen: Pen {
@@ -280,8 +286,8 @@ fn Turtle.obey(edit self, command: Command<Pen>, nesting: Int, edit budget: Size
     match command {
       :save => @has_saved(old self)
       :restore => @has_restored(old self)
-      :repeat(_, body) => if open_saves(body) == 0 { identical(@saved, old @saved) }
-      else => identical(@saved, old @saved)
+      :repeat(_, body) => if open_saves(body) == 0 { identical(@saved.all, old @saved.all) }
+      else => identical(@saved.all, old @saved.all)
     }
   }
 
@@ -387,16 +393,16 @@ fn Turtle.restore(edit self) fails Problem { @state = @saved.pop() else fail :no
 internal spec fn Turtle.divisions(self) -> Int { @circle.divisions }
 
 internal spec fn Turtle.walker(self, ruler: [Int], chosen: Pen) -> Walker<Pen> {
-  saved = @saved.map(each => pose_of(ruler, each))
+  saved = @saved.all.map(each => pose_of(ruler, each))
   Walker { pose: pose_of(ruler, @state), saved, chosen, trail: @drawing.trail(ruler, chosen) }
 }
 
 spec fn Turtle.has_saved(self, before: Turtle<Pen>) -> Bool {
-  identical(@saved, before.saved + [before.state]) and identical(@state, before.state)
+  identical(@saved.all, before.saved.all + [before.state]) and identical(@state, before.state)
 }
 
 spec fn Turtle.has_restored(self, before: Turtle<Pen>) -> Bool {
-  identical(@saved + [@state], before.saved) and identical(@drawing, before.drawing)
+  identical(@saved.all + [@state], before.saved.all) and identical(@drawing, before.drawing)
 }
 
 // What the claims say by rulers therefore holds of the exact positions that users compare.

@@ -1,3 +1,5 @@
+import random
+
 fn after(divisions: Divisions, commands: [Command<Text>]) -> Turtle<Text> {
   var turtle = Turtle<Text>.new(divisions, "red")
   turtle.run(commands)
@@ -127,6 +129,35 @@ test "branches nest, and nothing is drawn on the way back from one" {
 test "a state can be saved in one repeat, and restored in another" {
   turtle = after(4, [:repeat(3, [:save, :forward(1)]), :repeat(2, [:restore])])
   expect turtle.point().x == 1.0
+}
+
+test "each restore brings back its own save, as deep branches grow and shrink" (seed: u32) {
+  var rng = random.new(seed), saved = List<State<Text>>()
+  var turtle = after([1, 7, 30, 360, 1_296_000][rng.below(5)], [])
+  for _ in 0..8 {
+    for _ in 0..rng.below(3 * most_unpacked) {
+      saved.push(turtle.state)
+      turtle.run([
+        :save,
+        :pen("{rng.below(3)}"),
+        if rng.below(2) == 0 { :pen_up } else { :pen_down },
+      ])
+      turtle.run([:repeat(rng.below(3), [:forward(rng.below(7) - 3), :left(rng.below(1 << 21))])])
+    }
+
+    for _ in 0..rng.below(saved.size + 1) {
+      turtle.run([:restore])
+      expect turtle.state == saved.pop()
+    }
+  }
+}
+
+test "packed saves are restored at the limit of travel" {
+  var turtle = after(30, [:left(each(0..30)), :forward(max_travel / 3)])
+  before = turtle.state
+  turtle.run([:save, :back(max_travel / 3 * 2), :repeat(2 * most_unpacked, [:save])])
+  turtle.run([:repeat(2 * most_unpacked + 1, [:restore])])
+  expect turtle.state == before
 }
 
 test "a state can be restored only once" {
