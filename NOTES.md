@@ -46,6 +46,8 @@ None.
 - A pen that isn't equal to itself, such as a NaN, gives each move its own polyline, and never
   retraces. Each of its moves counts as a pen of its own, in arranging and in the pen changes, and
   naming it to go first does nothing.
+- A pen's own `equals` has to be consistent: two pens that equal a third equal each other. If it
+  isn't, as with a tolerance, a line may count as any one of the earlier pens that it equals.
 - Where equal pens such as 0.0 and -0.0 share a polyline, it has the first of them. After arranging,
   all of their lines have the one that drew first, whichever was named.
 - Arranged pens come in the order that they first drew, after any that are named to go first. A

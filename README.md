@@ -56,7 +56,7 @@ A circle can have up to 2,097,152 divisions, a turtle can move 10^18 steps in al
 A million random moves in degrees take about a second to draw and round, and another two seconds and 700 MB to rid of retraces. Three things cost much more:
 - **Many different directions.** A position has a number for each, so time grows with the moves times the directions, and so does the memory for removing retraces. For a polygon with 3,600 sides that's under 20 MB, but 36,000 sides take 1 GB, and 72,000 take 4 GB. A save takes time by the directions too, but it only keeps memory for the moves since the save before it, apart from at most eight that hold a whole position.
 - **Divisions with a large prime factor.** There, one step can need as many numbers as that prime, and a save after that step keeps them. At worst that's 32 MB for a command, whatever `max_commands` is, and a point can be off by a few parts in 10^8 of the steps moved. In degrees or seconds of arc, it's about 1 part in 10^15.
-- **Many different pens on one straight line.** Removing retraces compares each with the others, so 50,000 take a second, and 200,000 take half a minute. Each gap that might be crossed along that line searches them too.
+- **Many different pens on one straight line.** Removing retraces compares each with the others, so 50,000 take a second, and 200,000 take half a minute. Going round them again in the same order adds little, but in no regular order each move searches them all. So does each gap that might be crossed along that line.
 
 ## Keeping the pen down over short gaps
 Removing retraces chops lines up, and each lift can leave a blot or a thread to trim. Give it a `longest_gap`, a whole number of steps from 0 up, to spend a little more ink on fewer lifts. Unlike arranging, that keeps every move in its order and its direction.
@@ -118,7 +118,9 @@ lines: 12, pen changes: 1
 - **The next line** is the one that can be started nearest to the machine, which begins at (0, 0). An open line can be started at either end, or only at its beginning if direction is kept, and a closed one at any of its points. That isn't always the shortest route.
 - **Travel** runs from (0, 0) to the first line, and from each line's end to the next one's start, with no trip home. Picking up the first pen isn't a change.
 
-A million moves in degrees take about 4 seconds and 600 MB to arrange, as one figure or as spokes. As dashes that are scattered by a random walk, they take 10 to 20 seconds and 2.5 GB. The slowest shape that was found takes about half a minute: spokes that are drawn inward with their direction kept, and stop just short of their center. Very fine curves need as much memory as they do for removing retraces. All pens are compared with each other, wherever they draw, so 50,000 take a few seconds, and 200,000 take a minute.
+A million moves in degrees take about 4 seconds and 600 MB to arrange, as one figure or as spokes. As dashes that are scattered by a random walk, they take 10 to 20 seconds and 2.5 GB. The slowest shape that was found takes about half a minute: spokes that are drawn inward with their direction kept, and stop just short of their center. Very fine curves need as much memory as they do for removing retraces.
+
+All pens are compared with each other once, wherever they draw, so 50,000 take a few seconds, and 200,000 take a minute. Going round them again in the same order adds little, so a million lines in a gradient of 50,000 pens take about 5 seconds. **Very many pens in no regular order are slow,** since each line then searches them all. That time grows with the lines times the pens: among 50,000 pens, it's about 6 seconds for every 100,000 lines. These times are for pens that are whole numbers, and `Text` pens take longer to compare.
 
 ## What's proved
 The proofs are about the exact positions that a turtle and a drawing keep. **That the float points you get are at those positions is only tested.** The proofs say nothing about a call that panics, or about how long one takes, and only the last rule covers a call that fails. They're checked for a few sample types of pen, one of which holds a float, and none of which has an `equals` of its own.

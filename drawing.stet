@@ -615,7 +615,7 @@ fn Drawing.batches(self) -> List<Batch<Pen>> {
     }
   }
 
-  var batches = List<Batch<Pen>>(), position = Position.origin()
+  var batches = List<Batch<Pen>>(), rounds = Rounds.new(), position = Position.origin()
   for done, stroke in @strokes {
     invariant @circle.is_standard(position.terms)
       and every batch in batches { batch.is_on(@circle) }
@@ -635,7 +635,7 @@ fn Drawing.batches(self) -> List<Batch<Pen>> {
 
     position = position.plus(stroke.jump, 1)
     spec start = position
-    at = batch_for(stroke.pen, batches) else batches.size
+    at = batch_for(stroke.pen, batches, edit rounds)
     if at == batches.size { batches.push(Batch.new(stroke.pen)) }
     spec ready = batches
     batches[at].add(@circle, edit position, stroke.moves)
@@ -656,9 +656,10 @@ fn Drawing.batches(self) -> List<Batch<Pen>> {
   batches
 }
 
-// A pen that isn't equal to itself would search them all in vain, for each of its moves.
-fn batch_for<Pen: Owned + Equal>(pen: Pen, batches: [Batch<Pen>]) -> Int? {
-  if pen == pen { batches.find_where(batch => batch.pen == pen) } else { none }
+// The place of the pen's batch, or of a new one. A pen that isn't equal to itself would search them
+// all in vain, for each of its moves.
+fn batch_for<Pen: Owned + Equal>(pen: Pen, batches: [Batch<Pen>], edit rounds: Rounds) -> Size {
+  if pen == pen { rounds.find(batches, batch => batch.pen == pen) } else { batches.size }
 }
 
 // Takes `position` from the end of the stroke before this one to the end of this one.

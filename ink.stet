@@ -1,6 +1,7 @@
 // Which steps each pen has drawn on each track. A track is named by its key.
 
 import ./coverage { Coverage, Span, any_has }
+import ./rounds { Rounds }
 
 type Layer<Pen: Owned> { pen: Pen, coverage: Coverage }
 
@@ -10,7 +11,18 @@ data Mark { track: Size, layer: Size, span: Span }
 // A pen may hold a float, so it can't be a map's key. A track's pens are searched in turn instead.
 pub type Ink<Pen: Owned + Copy + Equal> {
   tracks: Map<List<u8>, List<Layer<Pen>>>,
-  marks: List<Mark>,  // One for each span that `draw` has returned, in order.
+  marks: List<Mark>,          // One for each span that `draw` has returned, in order.
+  rounds: Map<Size, Rounds>,  // For each track with many pens, by its number.
+}
+  claim every _, layers in @tracks { have_different_pens(layers) }
+
+// With fewer pens on a track, it's as quick to search them as to guess.
+const many_pens = 16
+
+spec fn have_different_pens<Pen: Owned + Equal>(layers: [Layer<Pen>]) -> Bool {
+  every later in 0..layers.size {
+    every at in 0..later { layers[at].pen != layers[later].pen }
+  }
 }
 
 spec fn has_drawn<Pen: Owned + Equal>(layers: [Layer<Pen>], pen: Pen, step: Int) -> Bool {
@@ -24,7 +36,7 @@ pub spec fn Ink.has(self, track: List<u8>, pen: Pen, step: Int) -> Bool {
 pub fn Ink.new() -> Ink<Pen> {
   claim every track: List<u8>, pen: Pen, step: Int { not result.has(track, pen, step) }
 
-  Ink { tracks: Map(), marks: [] }
+  Ink { tracks: Map(), marks: [], rounds: Map() }
 }
 
 // Whether the pen has drawn every step of the span, and no other pen had drawn any in the past.
@@ -57,7 +69,12 @@ pub fn Ink.draw(edit self, track: List<u8>, pen: Pen, span: Span) -> List<Span> 
 
   number = @tracks.position_or_insert(track, [])
   edit layers = @tracks.value_at(number)
-  at = layers.find_where(layer => layer.pen == pen) else layers.size
+  at = if layers.size < many_pens {
+    layers.find_where(layer => layer.pen == pen) else layers.size
+  } else {
+    @rounds.get_or_insert_by(number, () => Rounds.new()).find(layers, layer => layer.pen == pen)
+  }
+
   if at == layers.size { layers.push(Layer { pen, coverage: Coverage.new() }) }
   fresh = layers[at].coverage.cover(span)
   for part in fresh { @marks.push(Mark { track: number, layer: at, span: part }) }

@@ -20,6 +20,7 @@ import ./meaning {
 }
 import ./motifs { comes_back, drifts_away, has_effect, is_back_after }
 import ./plane { Projector, are_numbers, bounds_of, distance }
+import ./rounds { Rounds }
 import ./rulers { fits, is_ruler, is_same_place, measure, reading, truly_closes }
 import ./stars { turned_ruler }
 import ./track { Run, Track, key_of, keys_differ, makes }

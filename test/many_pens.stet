@@ -16,7 +16,7 @@ fn staircase(moves: Int, pens: Int) -> Drawing<Int> {
 
 fn check_gradient() {
   (one_round, few_pens) = (staircase(50_000, 50_000), staircase(million, 10))
-  usual = time_of(() => { _ = (one_round.arranged(), few_pens.arranged()) })
+  usual = time_of(() => { _ = (one_round.arranged(), few_pens.arranged().cost()) })
 
   gradient = staircase(million, 50_000)
   cost = limited("a gradient", usual * 4, () => gradient.arranged().cost())
@@ -25,16 +25,9 @@ fn check_gradient() {
   }
 }
 
-// A pen that's slow to compare, so that a small drawing shows how often it's done.
-type SlowPen { number: Int }
-
-SlowPen is Equal {
-  fn equals(self, other: SlowPen) -> Bool {
-    var mixed = u64(@number ^ other.number)
-    for _ in 0..100 { mixed = (mixed ^ (mixed >> 7)) *% 0x9e37_79b9 }  // Only 0 leads to 0.
-    mixed == 0
-  }
-}
+// Long names that differ only at their ends are slow to compare, so a small drawing shows how often
+// that's done.
+type SlowPen = Frozen<Text>
 
 const pen_count = 400
 
@@ -60,9 +53,10 @@ fn random_round(edit rng: random.Rng) -> List<Int> {
 
 // They're all on one straight line, where removing retraces has to tell the pens apart too.
 fn dashes(pens: [Int]) -> Drawing<SlowPen> {
-  var artist = Turtle<SlowPen>.new(4, SlowPen { number: 0 })
+  names = List.filled_by(pen_count + 2, number => Frozen.of(number.zero_pad(8000)))
+  var artist = Turtle<SlowPen>.new(4, names[0])
   for number in pens {
-    artist.run([:pen(SlowPen { number }), :pen_down, :forward(1), :pen_up, :forward(1)])
+    artist.run([:pen(names[number]), :pen_down, :forward(1), :pen_up, :forward(1)])
   }
 
   artist.drawing
@@ -77,10 +71,13 @@ fn check_rounds(seed: Int) {
   (many, few) = (dashes(pens), dashes(legend + repeated(round, 3)))
   plain = dashes(pens.map(pen => pen % 2))
 
-  to_arrange = time_of(() => { _ = (few.arranged(), plain.arranged()) })
+  to_arrange = time_of(() => { _ = (few.arranged(), plain.arranged().cost()) })
   arranged = limited("arranging {seed}", to_arrange * 4, () => many.arranged().cost())
 
-  to_tidy = time_of(() => { _ = (few.without_retraces(), plain.without_retraces()) })
+  to_tidy = time_of(() => {
+    _ = (few.without_retraces(), plain.without_retraces().cost())
+  })
+
   tidy = limited("retraces {seed}", to_tidy * 4, () => many.without_retraces().cost())
 
   if (arranged.lines, arranged.pen_changes) != (pens.size, Set.of(pens).size - 1)
