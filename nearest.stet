@@ -21,7 +21,7 @@ type Node {
 type Contents = leaf(Size, Size) | halves(Size, Size)
 
 // A node had no point nearer to `from` than this, and taking points can't change that. If many
-// lines end in one place, as spokes do, it saves looking all round that place again for each.
+// lines end in or near one place, as spokes do, it saves looking all round that place for each.
 data Search { from: Point, at_least: F64 }
 
 // With fewer points, it's as quick to look at each as to fit a slanted rectangle.
@@ -91,12 +91,29 @@ pub fn Finder.take_nearest(edit self, from: Point) -> Size? {
   @take_from(try best.leaf)
 }
 
-// None of the node's points is nearer than this. For a leaf, it's exact.
-fn Node.least_distance(self, from: Point) -> F64 {
+// None of the node's points is nearer than this. For a leaf, it's exact. Searches spend most of
+// their time here, so it's inline.
+inline fn Node.least_distance(self, from: Point) -> F64 {
   bounds = @bounds else return F64.infinity()
   if @last_search is some(search) and search.from == from { return search.at_least }
   upright = bounds.distance_from(from)
-  if @slanted is some(slanted) { max(upright, slanted.least_distance(from)) } else { upright }
+
+  // Only one node at each depth is around `from`, so it's quickest just to look in that one.
+  if upright == 0.0 { return upright }
+  slanted = @slanted else return upright
+  by_shape = max(upright, slanted.least_distance(from))
+  if @last_search is some(search) and search.is_worth_reusing(from, slanted) {
+    return max(by_shape, slanted.least_distance_after_move(search.from, search.at_least, from))
+  }
+
+  by_shape
+}
+
+// The rectangle alone can be off by its thickness, and a search from another place by about its
+// length times the move, over the distance. Ordinary drawings would pay for reusing every search.
+fn Search.is_worth_reusing(self, from: Point, slanted: Slanted) -> Bool {
+  moved = (from.x - @from.x).abs() + (from.y - @from.y).abs()
+  4.0 * moved * slanted.bounds.width() < @at_least * slanted.bounds.height()
 }
 
 // Looks for a better leaf in a node with this least distance, and returns what's then known of

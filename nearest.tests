@@ -59,3 +59,22 @@ test "the nearest point of a slanted row is found from far away" (seed: u32) {
   rng.shuffle(edit places)
   expect_nearest(row, places)
 }
+
+// The larger the ring, the more of its points differ only in the last digits of their distances.
+test "the nearest point of a ring is found from places near its center" (seed: u32) {
+  var rng = random.new(seed)
+  (radius, away) = (10.0.powi(rng.below(16)), 10.0.powi(rng.below(16)))
+  center = Point { x: away * (rng.float() - 0.5), y: away * (rng.float() - 0.5) }
+  (arc, rim, hub) = (7.0 * rng.float(), F64(rng.below(3)), 10.0.powi(rng.below(6) - 3))
+  var ring = List<Point>(), places = List<Point>()
+  for i in 0..200 {
+    angle = arc * F64(i) / 200.0
+    length = radius + rim * rng.float()
+    ring.push(Point { x: center.x + length * angle.cos(), y: center.y + length * angle.sin() })
+    places.push(Point { x: center.x + hub * angle.cos(), y: center.y + hub * angle.sin() })
+  }
+
+  expect_nearest(ring, places)
+  rng.shuffle(edit places)
+  expect_nearest(ring, places)
+}
