@@ -168,5 +168,7 @@ proof fn order_is_ignored<Pen: Owned>(batch: Batch<Pen>, route: [Leg], ruler: [I
   spec numbers = route.map(leg => Int(leg.edge))
   spec all = range_list(0, batch.pieces.size)
   permutation_sum(numbers, all, edge => Int(batch.has_at(edge, ruler, ends)))
+
+  // A count is a sum of ones, so the sum in the order drawn is the count of the pieces.
   prove batch.times(ruler, ends) == all.sum(edge => Int(batch.has_at(edge, ruler, ends)))
 }
