@@ -17,7 +17,7 @@ pub type Ink<Pen: Owned + Copy + Equal> {
   claim every _, layers in @tracks { have_different_pens(layers) }
 
 // With fewer pens on a track, it's as quick to search them as to guess.
-const many_pens = 16
+const many_pens = 256
 
 spec fn have_different_pens<Pen: Owned + Equal>(layers: [Layer<Pen>]) -> Bool {
   every later in 0..layers.size {

@@ -269,3 +269,14 @@ test "retraces are found at the limit of travel" {
     expect turtle.drawing.without_retraces().polylines().map(line => line.points.size) == [3]
   }
 }
+
+test "retraces are told apart among hundreds of pens on one line, in any order" (seed: u32) {
+  var rng = random.new(seed), turtle = Turtle<Int>.new(4, 0), firsts = List<Int>()
+  round = List.filled_by(600, _ => rng.below(1000))
+  for pen in round + round.reversed() + round + List.filled_by(300, _ => rng.below(1000)) {
+    turtle.run([:pen(pen), :save, :forward(1), :restore])
+    firsts.push_unique(pen)
+  }
+
+  expect turtle.drawing.without_retraces().polylines().map(line => line.pen) == firsts
+}
