@@ -118,7 +118,7 @@ lines: 12, pen changes: 1
 - **The next line** is the one that can be started nearest to the machine, which begins at (0, 0). An open line can be started at either end, or only at its beginning if direction is kept, and a closed one at any of its points. That isn't always the shortest route.
 - **Travel** runs from (0, 0) to the first line, and from each line's end to the next one's start, with no trip home. Picking up the first pen isn't a change.
 
-A million moves in degrees take about 4 seconds and 600 MB to arrange, as one figure or as spokes. As dashes that are scattered by a random walk, they take 10 to 20 seconds and 2.5 GB. Spokes that are drawn inward with their direction kept take about 4 seconds too, or up to half a minute if their ends are scattered round the center. They only take longer if they're billions of times as long as their distance from it, where floats can hardly tell which is nearest: 100,000 spokes of 10^12 steps that stop one short take 5 seconds, and 400,000 on a finer circle take many minutes. Very fine curves need as much memory as they do for removing retraces.
+A million moves in degrees take about 4 seconds and 600 MB to arrange, as one figure or as spokes. As dashes that are scattered by a random walk, they take 10 to 20 seconds and 2.5 GB. Spokes that are drawn inward with their direction kept take about 4 seconds too, or up to half a minute if their ends are scattered round the center. The slowest that were found are billions of times as long as their distance from it, where floats can hardly tell which is nearest: 100,000 spokes of 10^12 steps that stop one short take 5 seconds, and 400,000 on a finer circle take many minutes. Very fine curves need as much memory as they do for removing retraces.
 
 All pens are compared with each other once, wherever they draw, so 50,000 take a few seconds, and 200,000 take a minute. Going round them again in the same order adds little, so a million lines in a gradient of 50,000 pens take about 5 seconds. **Very many pens in no regular order are slow,** since each line then searches them all. That time grows with the lines times the pens: among 50,000 pens, it's about 6 seconds for every 100,000 lines. These times are for pens that are whole numbers, and `Text` pens take longer to compare.
 
