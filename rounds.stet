@@ -16,14 +16,14 @@ const searches_considered = 8
 
 pub fn Rounds.new() -> Rounds { Rounds { order: [], next: 0, searches: Map() } }
 
-// The place of an item that's wanted. If none is, it's the size of the list, and the caller has to
-// add one there. Each call is given the same list.
+// The place of an item that's wanted, or the size of the list if none is. The guesses are only good
+// if each call is given the same list, with a missing item added at its end.
 pub fn Rounds.find<Item>(edit self, items: [Item], is_wanted: pure fn(Item) -> Bool) -> Size {
   claim result <= items.size
   claim if result < items.size { is_wanted(items[result]) } else { not items.any(is_wanted) }
 
-  if @order.last() is some(same) and is_wanted(items[same]) { return same }
-  if @order.get(@next) is some(guess) and is_wanted(items[guess]) {
+  if @order.last() is some(same) and same < items.size and is_wanted(items[same]) { return same }
+  if @order.get(@next) is some(guess) and guess < items.size and is_wanted(items[guess]) {
     @order.push(guess)
     @next += 1
     return guess

@@ -23,3 +23,9 @@ test searches {
 test "the right pen is found, in any order" (pens: List<u8>) {
   _ = searches(pens.map(pen => "{pen % 5}").join(""))
 }
+
+test "a guess that's past the end of the list is just a wrong one" {
+  var rounds = Rounds.new()
+  expect rounds.find([7, 8], pen => pen == 8) == 1
+  expect rounds.find(List<Int>(), pen => pen == 8) == 0
+}
