@@ -27,7 +27,7 @@ green: 2 points, 0.0 wide, closed: false
 demo/main.stet draws a snowflake, a rosette, a tree and a web of pentagons. Build it with `stet build demo/main.stet -o tmp/demo`, and run `tmp/demo > tmp/figures.svg`.
 
 ## Using it
-A turtle starts at (0, 0) and faces along the x axis, with its pen down. y grows upward. A pen is any value that can be copied and compared with `==`, and pens that are equal count as one style.
+A turtle starts at (0, 0) and faces along the x axis, with its pen down. y grows upward. A pen is any value that can be copied and compared with `==`, and pens that are equal count as one style. **If a pen has its own `equals`, that has to be consistent:** two pens that equal a third must equal each other. So a tolerance won't do, and with one, a line may count as any of the earlier pens that it equals.
 
 | Command | What it does |
 |-|-|
@@ -50,6 +50,8 @@ A turtle starts at (0, 0) and faces along the x axis, with its pen down. y grows
 | `artist.drawing.cost()` | Its number of `lines`, its `pen_changes` and its `travel` with the pen up. |
 
 Only whole steps count as retraced. Two moves that overlap but share no whole step, such as ones that start the square root of 2 apart on one line, both stay whole.
+
+**Removing retraces can change which color lies on top,** since it's the first copy of a step that stays. A step that's drawn in red, then blue, then red again shows blue afterward.
 
 A circle can have up to 2,097,152 divisions, a turtle can move 10^18 steps in all, and repeats can nest 128 deep.
 
@@ -118,7 +120,7 @@ lines: 12, pen changes: 1
 - **The next line** is the one that can be started nearest to the machine, which begins at (0, 0). An open line can be started at either end, or only at its beginning if direction is kept, and a closed one at any of its points. That isn't always the shortest route.
 - **Travel** runs from (0, 0) to the first line, and from each line's end to the next one's start, with no trip home. Picking up the first pen isn't a change.
 
-A million moves in degrees take about 4 seconds and 600 MB to arrange, as one figure or as spokes. As dashes that are scattered by a random walk, they take 10 to 20 seconds and 2.5 GB. Spokes that are drawn inward with their direction kept take about 4 seconds too, or up to half a minute if their ends are scattered round the center. The slowest that were found are billions of times as long as their distance from it, where floats can hardly tell which is nearest: 100,000 spokes of 10^12 steps that stop one short take 5 seconds, and 400,000 on a finer circle take many minutes. Very fine curves need as much memory as they do for removing retraces.
+A million moves in degrees take about 4 seconds and 600 MB to arrange, as one figure or as spokes. As dashes that are scattered by a random walk, they take 10 to 20 seconds and 2.5 GB. Spokes that are drawn inward with their direction kept take about 4 seconds too, or up to half a minute if their ends are scattered round the center. The slowest that were found are billions of times as long as their distance from it, where floats can hardly tell which is nearest: 100,000 spokes of 10^12 steps that stop one short take 5 seconds, and 400,000 on a finer circle take many minutes. Very fine curves can need twice as much memory as they do for removing retraces: a dashed circle of 72,000 dashes takes 7.9 GB, against 3.9.
 
 All pens are compared with each other once, wherever they draw, so 50,000 take a few seconds, and 200,000 take a minute. Going round them again in the same order adds little, so a million lines in a gradient of 50,000 pens take about 5 seconds. **Very many pens in no regular order are slow,** since each line then searches them all. That time grows with the lines times the pens: among 50,000 pens, it's about 6 seconds for every 100,000 lines. These times are for pens that are whole numbers, and `Text` pens take longer to compare.
 
