@@ -1,14 +1,7 @@
 // Examples of arranging a drawing, through the calls that a user makes.
 
-import ./turtle { Bounds, Command, Cost, Divisions, Drawing, Point, Turtle, max_travel }
-
-type Commands = List<Command<Text>>
-
-fn drawn(divisions: Divisions, commands: Commands) -> Drawing<Text> {
-  var artist = Turtle<Text>.new(divisions, "red")
-  artist.run(commands)
-  artist.drawing
-}
+import ./helpers { Commands, drawn, outline, shapes }
+import ./turtle { Bounds, Command, Cost, Drawing, Point, Turtle, max_travel }
 
 // Draws lines along the axes of a circle with 4 divisions, through these points.
 fn through(lines: List<List<(Int, Int)>>) -> Drawing<Text> {
@@ -21,19 +14,6 @@ fn through(lines: List<List<(Int, Int)>>) -> Drawing<Text> {
 
     commands + [:restore]
   }))
-}
-
-fn outline(drawing: Drawing<Text>) -> List<Text> {
-  drawing.polylines().map(line => {
-    "{line.pen} {line.points.map(point => "{point.x},{point.y}").join(" ")}"
-  })
-}
-
-// Each line's pen, its number of moves, and whether it's closed.
-fn shapes(drawing: Drawing<Text>) -> List<Text> {
-  drawing.polylines().map(line => {
-    "{line.pen} {line.points.size - 1} {if line.is_closed { "closed" } else { "open" }}"
-  })
 }
 
 test "a flower in two colors needs one pen change, and named pens go first" {
@@ -84,14 +64,14 @@ test "spokes are joined in pairs, unless direction is kept" {
 
 test "a closed line starts at its nearest point" {
   kept = through([[(5, 6), (3, 6), (3, 4), (5, 4), (5, 6)]]).arranged(keep_direction: true)
-  expect outline(kept) == ["red 3,4 5,4 5,6 3,6 3,4"] and shapes(kept) == ["red 4 closed"]
+  expect outline(kept) == ["red 3,4 5,4 5,6 3,6 3,4 closed"] and shapes(kept) == ["red 4 closed"]
   expect kept.cost().travel == 5.0
 }
 
 test "a move that's drawn twice stays twice, and the machine stays put for a pen change" {
   drawing = drawn(4, [:forward(5), :pen("blue"), :back(5), :pen("red"), :forward(5)])
   (free, kept) = (drawing.arranged(), drawing.arranged(keep_direction: true))
-  expect outline(free) == ["red 0,0 5,0 0,0", "blue 0,0 5,0"]
+  expect outline(free) == ["red 0,0 5,0 0,0 closed", "blue 0,0 5,0"]
   expect shapes(free) == ["red 2 closed", "blue 1 open"] and free.cost().travel == 0.0
   expect outline(kept) == ["red 0,0 5,0", "red 0,0 5,0", "blue 5,0 0,0"]
   expect kept.cost().travel == 5.0

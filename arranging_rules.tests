@@ -2,8 +2,9 @@
 // figures are small, so two of their points are equal exactly when they're the same place.
 
 import random
+import ./helpers { after_starting_in }
 import ./model { Color, random_commands, random_figures, scaled }
-import ./turtle { Command, Drawing, Point, Polyline, Turtle, max_travel }
+import ./turtle { Command, Drawing, Point, Polyline, max_travel }
 
 data Stitch { pen: Color, from: Point, to: Point }
 
@@ -104,10 +105,8 @@ fn expect_arranged(drawing: Drawing<Color>, first: [Color], keep_direction: Bool
 // With these saves, no restore in a random figure can fail.
 const saves: List<Command<Color>> = [:repeat(1000, [:save])]
 
-fn drawn(divisions: Int, commands: [Command<Color>]) -> Drawing<Color> {
-  var artist = Turtle<Color>.new(divisions, :red)
-  artist.run(saves + commands)
-  artist.drawing
+fn figure_drawing(divisions: Int, figure: [Command<Color>]) -> Drawing<Color> {
+  after_starting_in(Color.red, divisions, saves + figure).drawing
 }
 
 test "random figures are arranged by the rules, with and without retraces" (
@@ -117,7 +116,7 @@ test "random figures are arranged by the rules, with and without retraces" (
 ) {
   var rng = random.new(seed)
   for divisions in [1, 2, 3, 4, 5, 6, 8, 12, 105, 360] {
-    drawing = drawn(
+    drawing = figure_drawing(
       divisions,
       if divisions > 8 {
         random_figures(edit rng, divisions)
@@ -152,7 +151,7 @@ fn scattered(edit rng: random.Rng, divisions: Int) -> List<Command<Color>> {
 test "scattered lines are arranged by the rules" (seed: u32, keep_direction: Bool) {
   var rng = random.new(seed)
   for divisions in [3, 4, 5] {
-    expect_arranged(drawn(divisions, scattered(edit rng, divisions)), [], keep_direction)
+    expect_arranged(figure_drawing(divisions, scattered(edit rng, divisions)), [], keep_direction)
   }
 }
 
@@ -176,9 +175,9 @@ test "a figure of any size is joined the same way far from the origin" (
   }
 
   figure = saves + random_figures(edit rng, 360)
-  expected = totals(drawn(360, figure).arranged([], keep_direction))
+  expected = totals(figure_drawing(360, figure).arranged([], keep_direction))
   for scale in [1, max_travel / 2000] {
-    far = drawn(360, away + [:pen_down] + scaled(figure, scale))
+    far = figure_drawing(360, away + [:pen_down] + scaled(figure, scale))
     expect totals(far.arranged([], keep_direction)) == expected
   }
 }

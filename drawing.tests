@@ -1,20 +1,12 @@
+import ./helpers { outline, walk }
+
 const square = Circle.new(4)
 
-fn at(x: Int, y: Int) -> Position {
-  across = square.moved(Position.origin(), Move { direction: 0, steps: x })
-  square.moved(across, Move { direction: 1, steps: y })
-}
+fn at(x: Int, y: Int) -> Position { walk(4, [(0, x), (1, y)]) }
 
 fn east(steps: Int) -> Move { Move { direction: 0, steps } }
 
 fn north(steps: Int) -> Move { Move { direction: 1, steps } }
-
-fn outline(drawing: Drawing<Text>) -> List<Text> {
-  drawing.polylines().map(line => {
-    points = line.points.map(point => "{point.x},{point.y}").join(" ")
-    "{line.pen} {points}{if line.is_closed { " closed" } else { "" }}"
-  })
-}
 
 test "a move of no steps draws nothing, and an empty drawing has no bounds" {
   var drawing = Drawing<Text>.new(square)

@@ -1,14 +1,5 @@
 import ./cyclotomic { Ring }
-
-fn walk(divisions: Divisions, moves: [(Int, Int)]) -> Position {
-  circle = Circle.new(divisions)
-  var position = Position.origin()
-  for (direction, steps) in moves {
-    position = position.plus(circle.unit(circle.turned(0, direction)), steps)
-  }
-
-  position
-}
+import ./helpers { walk }
 
 test "every regular polygon closes, at any angle, and not before its last side" {
   divisions = each(2, 3, 4, 7, 12, 30, 49, 60)

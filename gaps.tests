@@ -1,44 +1,21 @@
 // Examples of keeping the pen down over short gaps, through the calls that a user makes.
 
 import random
-import ./turtle { Command, Cost, Divisions, Drawing, Gap, Turtle, max_travel }
-
-type Commands = List<Command<Text>>
-
-fn drawn(divisions: Divisions, commands: Commands) -> Drawing<Text> {
-  var artist = Turtle<Text>.new(divisions, "red")
-  artist.run(commands)
-  artist.drawing
-}
-
-fn rounded(number: F64) -> F64 { (number * 1000.0).round() / 1000.0 + 0.0 }
-
-fn outline(drawing: Drawing<Text>) -> List<Text> {
-  drawing.polylines().map(line => {
-    points = line.points.map(point => "{rounded(point.x)},{rounded(point.y)}").join(" ")
-    "{line.pen} {points}{if line.is_closed { " closed" } else { "" }}"
-  })
-}
-
-// Each line's number of moves, and whether it's closed.
-fn shapes(drawing: Drawing<Text>) -> List<Text> {
-  drawing.polylines().map(line => {
-    "{line.points.size - 1} {if line.is_closed { "closed" } else { "open" }}"
-  })
-}
+import ./helpers { Commands, drawn, outline, shapes }
+import ./turtle { Command, Cost, Drawing, Gap, Turtle, max_travel }
 
 test "a ring of ten stars is one line again" {
   star: Command<Text> = :repeat(5, [:forward(100), :right(144)])
   ring = drawn(360, [:repeat(10, [star, :forward(100), :left(36)])])
   for tidy in [ring.without_retraces(), ring.without_retraces(0), ring.without_retraces(99)] {
-    expect shapes(tidy) == List.filled(10, "5 closed")
+    expect shapes(tidy) == List.filled(10, "red 5 closed")
   }
 
   joined = ring.without_retraces(longest_gap: 100)
-  expect shapes(joined) == ["59 open"] and joined.bounds() == ring.bounds()
+  expect shapes(joined) == ["red 59 open"] and joined.bounds() == ring.bounds()
   expect outline(joined)[0].starts_with("red 0,0 ")
   expect outline(joined)[0].ends_with(" -80.902,58.779")
-  expect shapes(ring) == ["60 closed"]
+  expect shapes(ring) == ["red 60 closed"]
 }
 
 test "a joined line is closed if it ends at its start" {
@@ -48,7 +25,7 @@ test "a joined line is closed if it ends at its start" {
     :right(1),
     :repeat(3, [:forward(2), :right(1)]),
   ])
-  expect shapes(squares.without_retraces(1)) == ["4 closed", "3 open"]
+  expect shapes(squares.without_retraces(1)) == ["red 4 closed", "red 3 open"]
   expect outline(squares.without_retraces(2))
     == ["red 0,0 2,0 2,2 0,2 0,0 2,0 2,-2 0,-2 0,0 closed"]
 }
@@ -70,16 +47,16 @@ test "both ends of a crossing stay as points" {
 
 test "the jump back from a branch is crossed, and the result can be arranged" {
   spokes = drawn(360, [:repeat(4, [:save, :forward(10), :restore, :left(90)])])
-  expect shapes(spokes.without_retraces(9)) == List.filled(4, "1 open")
+  expect shapes(spokes.without_retraces(9)) == List.filled(4, "red 1 open")
   joined = spokes.without_retraces(10)
   expect outline(joined) == ["red 0,0 10,0 0,0 0,10 0,0 -10,0 0,0 0,-10"]
   expect joined.cost() == Cost { lines: 1, pen_changes: 0, travel: 0.0 }
-  expect shapes(joined.arranged()) == ["7 open"]
+  expect shapes(joined.arranged()) == ["red 7 open"]
 }
 
 test "a crossing can go backward, on a circle that has no opposite directions" {
   drawing = drawn(3, [:forward(4), :back(4), :left(1), :forward(1)])
-  expect outline(drawing.without_retraces(4)) == ["red 0,0 4,0 0,0 -0.5,0.866"]
+  expect outline(drawing.without_retraces(4)) == ["red 0,0 4,0 0,0 -0.500,0.866"]
 }
 
 test "the pen lifts between lines in different pens" {
@@ -188,9 +165,9 @@ test "the longest gap is exact at the limit of travel" {
   far = max_travel - 1
   heading = each(0..30)
   drawing = drawn(30, [:left(heading), :save, :forward(far), :restore, :left(7), :forward(1)])
-  expect shapes(drawing.without_retraces(far - 1)) == ["1 open", "1 open"]
+  expect shapes(drawing.without_retraces(far - 1)) == ["red 1 open", "red 1 open"]
   for gap in [far, Int.max_value()] {
-    expect shapes(drawing.without_retraces(gap)) == ["3 open"]
+    expect shapes(drawing.without_retraces(gap)) == ["red 3 open"]
     expect shapes(drawing.without_retraces(gap).arranged().without_retraces(gap)).size == 1
   }
 }

@@ -4,6 +4,7 @@
 import math { tau }
 import random
 import ./cyclotomic { Polynomial, Ring }
+import ./helpers { shapes }
 import ./turtle { Bounds, Command, Drawing, Point, Turtle, max_travel }
 
 pub type Color = red | blue
@@ -340,11 +341,6 @@ pub fn scaled(commands: [Command<Color>], scale: Int) -> List<Command<Color>> {
     :repeat(times, body) => :repeat(times, scaled(body, scale))
     else => command
   })
-}
-
-// All that's known of the lines without their floats, which are coarse far from the origin.
-fn shapes(drawing: Drawing<Color>) -> List<(Color, Int, Bool)> {
-  drawing.polylines().map(line => (line.pen, Int(line.points.size), line.is_closed))
 }
 
 // The model is too slow to go far, but a figure's size and place can't change what it retraces.

@@ -1,17 +1,10 @@
-fn place(circle: Circle, moves: [(Int, Int)]) -> Position {
-  var position = Position.origin()
-  for (direction, steps) in moves {
-    position = circle.moved(position, Move { direction: circle.turned(0, direction), steps })
-  }
-
-  position
-}
+import ./helpers { walk }
 
 test "a move and the way back over it share a track and a span, in any direction" {
   divisions = each(2, 4, 6, 10, 12, 30)
   circle = Circle.new(divisions)
   for direction in 0..divisions {
-    start = place(circle, [(1, 3), (-2, 5)])
+    start = walk(divisions, [(1, 3), (-2, 5)])
     move = Move { direction, steps: 4 }
     there = Run.of(circle, start, move)
     opposite = Move { direction: circle.turned(direction, divisions / 2), steps: 4 }
@@ -23,19 +16,18 @@ test "a move and the way back over it share a track and a span, in any direction
 test "parallel lines and crossing lines have different tracks" {
   circle = Circle.new(5)
   run = Run.of(circle, Position.origin(), Move { direction: 4, steps: 1 })
-  expect run.track
-    == Run.of(circle, place(circle, [(4, -9)]), Move { direction: 4, steps: 1 }).track
-  expect run.track != Run.of(circle, place(circle, [(0, 1)]), Move { direction: 4, steps: 1 }).track
+  expect run.track == Run.of(circle, walk(5, [(4, -9)]), Move { direction: 4, steps: 1 }).track
+  expect run.track != Run.of(circle, walk(5, [(0, 1)]), Move { direction: 4, steps: 1 }).track
   expect run.track != Run.of(circle, Position.origin(), Move { direction: 2, steps: 1 }).track
 }
 
 test "the parts of a backward run come out backward" {
   circle = Circle.new(4)
-  run = Run.of(circle, place(circle, [(0, 9), (1, 1)]), Move { direction: 2, steps: 9 })
+  run = Run.of(circle, walk(4, [(0, 9), (1, 1)]), Move { direction: 2, steps: 9 })
   moves = run.moves_over(circle, [Span { low: 0, high: 2 }, Span { low: 5, high: 8 }])
   expect moves == [
-    (place(circle, [(0, 8), (1, 1)]), Move { direction: 0, steps: -3 }),
-    (place(circle, [(0, 2), (1, 1)]), Move { direction: 0, steps: -2 }),
+    (walk(4, [(0, 8), (1, 1)]), Move { direction: 0, steps: -3 }),
+    (walk(4, [(0, 2), (1, 1)]), Move { direction: 0, steps: -2 }),
   ]
 }
 

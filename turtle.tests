@@ -1,16 +1,5 @@
 import random
-
-fn after(divisions: Divisions, commands: [Command<Text>]) -> Turtle<Text> {
-  var turtle = Turtle<Text>.new(divisions, "red")
-  turtle.run(commands)
-  turtle
-}
-
-fn outline(lines: Drawing<Text>) -> List<Text> {
-  lines.polylines().map(line => {
-    "{line.pen} {line.points.map(point => "{point.x},{point.y}").join(" ")}"
-  })
-}
+import ./helpers { after, drawn, outline }
 
 test "left is counterclockwise, and negative numbers go the other way" {
   turtle =
@@ -212,13 +201,13 @@ test "a motif first comes back after the repetitions that it's said to need" (
 }
 
 fn tidied(divisions: Divisions, commands: List<Command<Text>>) -> List<Text> {
-  outline(after(divisions, commands).drawing.without_retraces())
+  outline(drawn(divisions, commands).without_retraces())
 }
 
 test "a step is dropped when it's drawn again, in either direction" {
   expect tidied(4, [:forward(5), :back(5)]) == ["red 0,0 5,0"]
   expect tidied(4, [:forward(5), :left(2), :forward(5)]) == ["red 0,0 5,0"]
-  expect tidied(4, [:repeat(9, [:forward(1), :left(1)])]) == ["red 0,0 1,0 1,1 0,1 0,0"]
+  expect tidied(4, [:repeat(9, [:forward(1), :left(1)])]) == ["red 0,0 1,0 1,1 0,1 0,0 closed"]
 }
 
 test "a move that's partly retraced keeps its new parts" {
