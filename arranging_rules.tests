@@ -2,8 +2,8 @@
 // figures are small, so two of their points are equal exactly when they're the same place.
 
 import random
+import ./figures { Color, random_commands, random_figures, scaled, scattered }
 import ./helpers { after_starting_in }
-import ./model { Color, random_commands, random_figures, scaled }
 import ./turtle { Command, Drawing, Point, Polyline, max_travel }
 
 data Stitch { pen: Color, from: Point, to: Point }
@@ -129,23 +129,6 @@ test "random figures are arranged by the rules, with and without retraces" (
     expect_arranged(drawing.without_retraces(longest_gap: 3), first, keep_direction)
     expect_arranged(drawing.arranged(), first, keep_direction)
   }
-}
-
-// Dashes and small polygons, on a patch that's tight enough for many of them to meet.
-fn scattered(edit rng: random.Rng, divisions: Int) -> List<Command<Color>> {
-  side = 2 + rng.below(12)
-  List.filled_by(40, _ => Command<Color>.repeat(1, [
-    :save,
-    :pen_up,
-    :forward(rng.below(side) - 3),
-    :left(1),
-    :forward(rng.below(side) - 3),
-    :left(rng.below(divisions)),
-    :pen_down,
-    :pen(if rng.below(4) == 0 { :blue } else { :red }),
-    :repeat([1, 1, 2, divisions][rng.below(4)], [:forward(1 + rng.below(2)), :left(1)]),
-    :restore,
-  ]))
 }
 
 test "scattered lines are arranged by the rules" (seed: u32, keep_direction: Bool) {

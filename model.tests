@@ -1,130 +1,11 @@
-// Compares the package with a slow turtle that's written from the spec. That one takes a single
-// step at a time, and keeps its place both as a polynomial and as floats.
+// Compares the package with the slow turtle in slow_turtle.tests.
 
-import math { tau }
 import random
-import ./cyclotomic { Polynomial, Ring }
+import ./cyclotomic { Ring }
+import ./figures { Color, random_commands, random_dashes, random_figures, scaled }
 import ./helpers { shapes }
+import ./slow_turtle { Model, Step, first_drawings, unbroken_lines, with_crossings }
 import ./turtle { Bounds, Command, Drawing, Point, Turtle, max_travel }
-
-pub type Color = red | blue
-
-data Place { exact: Polynomial, x: F64, y: F64 }
-data Step { color: Color, from: Place, to: Place }
-data Pose { place: Place, heading: Int, color: Color, is_down: Bool }
-data Model { ring: Ring, pose: Pose, stack: List<Pose> = [], steps: List<Step> = [] }
-
-// Returns false if there's nothing to restore.
-fn Model.obey(edit self, commands: [Command<Color>]) -> Bool {
-  for command in commands {
-    match command {
-      :forward(steps) => @walk(steps)
-      :back(steps) => @walk(-steps)
-      :left(turn) => @pose.heading += turn
-      :right(turn) => @pose.heading -= turn
-      :pen_up => @pose.is_down = false
-      :pen_down => @pose.is_down = true
-      :pen(color) => @pose.color = color
-      :save => @stack.push(@pose)
-      :restore => @pose = @stack.pop() else return false
-      :repeat(times, body) => {
-        for _ in 0..times {
-          if not @obey(body) { return false }
-        }
-      }
-    }
-  }
-
-  true
-}
-
-fn Model.walk(edit self, steps: Int) {
-  angle = tau * F64(@pose.heading) / F64(@ring.n)
-  for _ in 0..steps.abs() {
-    from = @pose.place
-    @pose.place = Place {
-      exact: @ring.moved(from.exact, @pose.heading, steps.sign()),
-      x: from.x + F64(steps.sign()) * angle.cos(),
-      y: from.y + F64(steps.sign()) * angle.sin(),
-    }
-
-    if @pose.is_down {
-      @steps.push(Step { color: @pose.color, from, to: @pose.place })
-    }
-  }
-}
-
-fn Step.lies_on(self, other: Step) -> Bool {
-  (@from.exact == other.from.exact and @to.exact == other.to.exact)
-    or (@from.exact == other.to.exact and @to.exact == other.from.exact)
-}
-
-fn Step.retraces(self, other: Step) -> Bool { @color == other.color and @lies_on(other) }
-
-fn Step.hides(self, other: Step) -> Bool { @color != other.color and @lies_on(other) }
-
-fn first_drawings(steps: [Step]) -> List<Step> {
-  var kept = List<Step>()
-  for step in steps {
-    if not kept.any(earlier => step.retraces(earlier)) { kept.push(step) }
-  }
-
-  kept
-}
-
-fn unbroken_lines(steps: [Step]) -> List<List<Step>> {
-  var lines = List<List<Step>>()
-  for at, step in steps {
-    joins =
-      at > 0 and steps[at - 1].color == step.color and steps[at - 1].to.exact == step.from.exact
-    if not joins { lines.push([]) }
-    lines[lines.size - 1].push(step)
-  }
-
-  lines
-}
-
-// The steps of the one move that leads from the end of one step to the start of another, if any
-// does. Floats rule out most of the directions, which would be slow to walk in.
-fn way_between(ring: Ring, last: Step, next: Step) -> List<Step>? {
-  (from, to) = (last.to, next.from)
-  length = (to.x - from.x).hypot(to.y - from.y).round().to_int() else panic("not a length")
-  for heading in 0..ring.n {
-    angle = tau * F64(heading) / F64(ring.n)
-    for steps in [length, -length] {
-      end = Point { x: from.x + F64(steps) * angle.cos(), y: from.y + F64(steps) * angle.sin() }
-      if not to.is_near(end) { continue }
-      var scout = Model {
-        ring,
-        pose: Pose { place: from, heading, color: last.color, is_down: true },
-      }
-
-      scout.walk(steps)
-      if scout.pose.place.exact == to.exact { return scout.steps }
-    }
-  }
-
-  none
-}
-
-fn with_crossings(ring: Ring, kept: [Step], longest_gap: Int) -> List<Step> {
-  var steps = List<Step>(), earlier = List<Step>()
-  for line in unbroken_lines(kept) {
-    if steps.last() is some(last)
-        and last.color == line[0].color
-        and way_between(ring, last, line[0]) is some(way)
-        and way.size <= longest_gap
-        and way.all(step => kept.any(drawn => step.retraces(drawn)))
-        and not way.any(step => earlier.any(drawn => step.hides(drawn))) {
-      steps.extend(way)
-    }
-
-    steps.extend(line)
-    earlier.extend(line)
-  }
-
-  steps
-}
 
 // Puts in a point after each step of a long move.
 fn single_steps(points: [Point]) -> List<Point> {
@@ -140,8 +21,6 @@ fn single_steps(points: [Point]) -> List<Point> {
 
   all
 }
-
-fn Place.is_near(self, point: Point) -> Bool { (@x - point.x).hypot(@y - point.y) < 1e-9 }
 
 fn expect_steps(drawing: Drawing<Color>, steps: [Step]) {
   polylines = drawing.polylines()
@@ -173,50 +52,6 @@ fn tightest(points: [Point]) -> Bounds {
     min: Point { x: xs[0], y: ys[0] },
     max: Point { x: xs[xs.size - 1], y: ys[ys.size - 1] },
   }
-}
-
-// With short moves and few directions, paths often close and run over themselves.
-pub fn random_commands(edit rng: random.Rng, divisions: Int, depth: Int) -> List<Command<Color>> {
-  List.filled_by(rng.below(4 + 4 * depth), _ => match rng.below(if depth > 0 { 20 } else { 16 }) {
-    0..=3 => Command<Color>.forward(rng.below(7) - 2)
-    4..=5 => :back(rng.below(4))
-    6..=7 => :left(rng.below(2 * divisions))
-    8 => :right(divisions / (1 + rng.below(5)))
-    9 => :pen_up
-    10..=11 => :pen_down
-    12 => :pen(Color.all[rng.below(2)])
-    13..=14 => :save
-    15 => :restore
-    else => :repeat(rng.below(6), random_commands(edit rng, divisions, depth - 1))
-  })
-}
-
-// On a fine circle, random turns almost never close or retrace. So these are figures that do, each
-// at its own tilt: polygons and stars, some a side short or over, and moves there and back.
-pub fn random_figures(edit rng: random.Rng, divisions: Int) -> List<Command<Color>> {
-  side_counts = List.filled_by(11, i => i + 2).filter(sides => divisions % sides == 0)
-  var commands = List<Command<Color>>()
-  for _ in 0..8 {
-    sides = side_counts[rng.below(side_counts.size)]
-    turn = divisions / sides * (1 + rng.below(sides - 1))
-    polygon: Command<Color> =
-      :repeat(sides + [0, 0, -1, 2][rng.below(4)], [:forward(1 + rng.below(2)), :right(turn)])
-    if rng.below(2) == 0 { commands.push(:left(rng.below(divisions))) }
-    match rng.below(6) {
-      0..=1 => commands.push(polygon)
-      2 => commands.extend([:save, polygon, :restore, :pen(Color.all[rng.below(2)]), polygon])
-      3 => commands.extend([:forward(2), :left(divisions / 2), :forward(rng.below(5))])
-      4 => commands.extend([:pen_up, :back(rng.below(3)), :pen_down, :forward(3)])
-      else => commands.append(random_commands(edit rng, divisions, 0))
-    }
-  }
-
-  commands
-}
-
-fn Model.new(ring: Ring) -> Model {
-  origin = Place { exact: ring.zero(), x: 0.0, y: 0.0 }
-  Model { ring, pose: Pose { place: origin, heading: 0, color: :red, is_down: true } }
 }
 
 // Gives the commands one to a run, and then to another turtle all in one run.
@@ -291,18 +126,6 @@ test "most of the random figures have a retrace, and many have a closed line" {
   expect retraced >= 15 and closed >= 5
 }
 
-fn random_dashes(edit rng: random.Rng, divisions: Int) -> List<Command<Color>> {
-  var commands: List<Command<Color>> = [:forward(3), :left(rng.below(divisions))]
-  for _ in 0..12 {
-    commands.extend([:save, :pen_up, :forward(rng.below(20)), :pen_down])
-    commands.push(:pen(if rng.below(4) == 0 { :blue } else { :red }))
-    if divisions % 2 == 0 and rng.below(2) == 0 { commands.push(:left(divisions / 2)) }
-    commands.extend([:forward(if rng.below(3) == 0 { rng.below(31) - 15 } else { 1 }), :restore])
-  }
-
-  commands
-}
-
 test "dashes that are drawn over are filled in as the model fills them" (seed: u32) {
   var rng = random.new(seed)
   divisions = 1 + rng.below(15)
@@ -334,15 +157,6 @@ test "a square that's retraced backward is found at every tilt in degrees" {
   }
 }
 
-pub fn scaled(commands: [Command<Color>], scale: Int) -> List<Command<Color>> {
-  commands.map(command => match command {
-    :forward(steps) => Command<Color>.forward(steps * scale)
-    :back(steps) => :back(steps * scale)
-    :repeat(times, body) => :repeat(times, scaled(body, scale))
-    else => command
-  })
-}
-
 // The model is too slow to go far, but a figure's size and place can't change what it retraces.
 test "a huge figure that's far away in every direction loses the same retraces" (seed: u32) {
   var rng = random.new(seed)
@@ -364,20 +178,6 @@ test "a huge figure that's far away in every direction loses the same retraces" 
     expect shapes(far.drawing.without_retraces(2 * (max_travel / 2000)))
       == shapes(near.drawing.without_retraces(2))
   }
-}
-
-// It's enough to try once for each division, since every heading has come back by then.
-fn Model.repetitions_to_close(take self, motif: [Command<Color>]) -> Int? {
-  start = @pose
-  @pose.is_down = false
-  for count in 1..=@ring.n {
-    _ = @obey(motif)
-    @steps.clear()
-    is_facing_back = (@pose.heading - start.heading) % @ring.n == 0
-    if is_facing_back and @pose.place.exact == start.place.exact { return count }
-  }
-
-  none
 }
 
 test "a motif with branches comes back when the model's does, wherever it starts" (seed: u32) {
