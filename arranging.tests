@@ -115,6 +115,28 @@ test pens_after_arranging {
   [nan, nan, 1.0, nan, 2.0], [nan, 2.0] => "2 NaN NaN 1 NaN"
 }
 
+type ColorName { name: Text }
+
+ColorName is Equal {
+  fn equals(self, other: ColorName) -> Bool { @name.equals_no_case_ascii(other.name) }
+}
+
+ColorName is Shown {
+  fn text(self) -> Text { @name }
+}
+
+test "a pen's own equals decides what's retraced, and which lines are arranged together" {
+  var artist = Turtle.new(4, ColorName { name: "Red" })
+  artist.run([:forward(2), :pen(ColorName { name: "Blue" }), :forward(1)])
+  artist.run([:pen(ColorName { name: "RED" }), :back(3)])
+  tidy = artist.drawing.without_retraces()
+  expect outline(tidy) == ["Red 0,0 2,0", "Blue 2,0 3,0", "RED 3,0 2,0"]
+
+  plot = tidy.arranged(first: [ColorName { name: "blue" }])
+  expect outline(plot) == ["Blue 2,0 3,0", "Red 3,0 2,0 0,0"]
+  expect plot.cost() == Cost { lines: 2, pen_changes: 1, travel: 2.0 }
+}
+
 test "a drawing at the limit of travel can be arranged, again and again" {
   half = max_travel / 2
   heading = each(0..30)

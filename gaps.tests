@@ -144,6 +144,32 @@ test "another pen's crossing doesn't stop one, if both draw there only later" {
     == ["red 0,0 1,0 3,0 4,0", "blue 0,0 1,0 3,0 4,0", "red 1,0 3,0", "blue 3,0 1,0"]
 }
 
+test "each piece of a backward move is joined or not by what lies under its own gap" {
+  dash: Commands = [:pen_up, :forward(1), :pen_down, :forward(1)]
+  blue: Commands = [:pen("blue"), :back(1)]
+  sweep: Commands = [:pen("red"), :pen_up, :forward(2), :pen_down, :back(5)]
+  drawing = drawn(4, dash + dash + blue + sweep)
+  expect outline(drawing.without_retraces(1))
+    == ["red 1,0 2,0 3,0 4,0", "blue 4,0 3,0", "red 5,0 4,0", "red 3,0 2,0 1,0 0,0"]
+  expect drawing.without_retraces().cost().lines == 6
+}
+
+test "a gap is crossed on a straight line that hundreds of pens share" {
+  var artist = Turtle<Int>.new(4, 0)
+  for pen in 0..300 { artist.run([:pen(pen), :forward(1)]) }
+  artist.run([:back(1), :left(1), :forward(1)])
+  expect artist.drawing.without_retraces().cost().lines == 301
+  joined = outline(artist.drawing.without_retraces(1))
+  expect joined.size == 300 and joined[299] == "299 299,0 300,0 299,0 299,1"
+}
+
+test "a crossing is a move like any other when retraces are removed again" {
+  drawing = drawn(4, [:forward(1), :pen_up, :forward(2), :pen_down, :forward(1), :back(4)])
+  joined = drawing.without_retraces(2)
+  expect outline(joined) == ["red 0,0 1,0 3,0 4,0 3,0 1,0"]
+  expect outline(joined.without_retraces()) == ["red 0,0 1,0 3,0 4,0"]
+}
+
 test "a pen that isn't equal to itself stops a crossing, and an equal pen doesn't" {
   (earlier, lines) = each((0.0 / 0.0, 4), (-0.0, 1))
   var artist = Turtle<F64>.new(4, earlier)

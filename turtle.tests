@@ -82,6 +82,17 @@ test "a run stops at max_commands, even in a repeat that does nothing" {
   expect turtle.repetitions_to_close(endless, max_commands: 1000) fails :too_many_commands
 }
 
+test "a repeat of no times counts as one command, and what it holds is never reached" {
+  var nested: List<Command<Text>> = [:restore]
+  for _ in 0..200 { nested = [:repeat(1, nested)] }
+  commands: List<Command<Text>> = [:repeat(0, nested), :forward(1)]
+  var allowed = after(4, []), stopped = after(4, [])
+  expect allowed.run(commands, max_commands: 2) succeeds
+  expect allowed.point() == Point { x: 1.0, y: 0.0 }
+  expect stopped.run(commands, max_commands: 1) fails :too_many_commands
+  expect stopped.point() == Point { x: 0.0, y: 0.0 }
+}
+
 test "a problem names the limit that was reached" {
   expect "{Problem.too_far}".contains("1,000,000,000,000,000,000 steps")
   expect "{Problem.too_deep}".contains("128 deep")
@@ -147,6 +158,17 @@ test "packed saves are restored at the limit of travel" {
   turtle.run([:save, :back(max_travel / 3 * 2), :repeat(2 * most_unpacked, [:save])])
   turtle.run([:repeat(2 * most_unpacked + 1, [:restore])])
   expect turtle.state == before
+}
+
+test "a copy of a turtle has saves of its own, even those that are packed" {
+  var turtle = after(4, [:repeat(20, [:save, :forward(1)])])
+  var twin = copy turtle
+  twin.run([:repeat(20, [:restore])])
+  expect twin.is_closed()
+  expect twin.run([:restore]) fails :nothing_saved
+  expect turtle.point() == Point { x: 20.0, y: 0.0 }
+  turtle.run([:repeat(15, [:restore])])
+  expect turtle.point() == Point { x: 5.0, y: 0.0 }
 }
 
 test "a state can be restored only once" {
