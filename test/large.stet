@@ -1,8 +1,7 @@
 // Runs drawings of a real size, in the shapes that would be slow under a simpler design.
 
 import turtle { Command, Drawing, Turtle }
-
-data WrongAnswer { figure: Text }
+import ./helpers/common { WrongAnswer }
 
 fn count_moves(drawing: Drawing<Int>) -> Int {
   drawing.polylines().sum(line => line.points.size - 1)

@@ -2,10 +2,7 @@
 // directions were tried one by one.
 
 import turtle { Command, Turtle }
-
-data WrongAnswer { figure: Text }
-
-const million = 1_000_000
+import ./helpers/common { WrongAnswer, million }
 
 // `expected` is the lines and the moves that are left, when no gap is too long.
 fn check(figure: Str, divisions: turtle.Divisions, commands: [Command<Int>], expected: (Int, Int)) {

@@ -1,8 +1,10 @@
-// Goes round many pens again and again, which should add little to the time for going round once.
+// Draws in very many pens. Going round them again and again should add little to the time for going
+// round once, and a pen that isn't equal to itself shouldn't be searched for.
 
 import random
 import turtle { Drawing, Turtle }
-import ./helpers/arranging { WrongAnswer, million }
+import ./helpers/arranging { check_million }
+import ./helpers/common { WrongAnswer, million }
 import ./helpers/timing { limited, time_of }
 
 fn staircase(moves: Int, pens: Int) -> Drawing<Int> {
@@ -89,4 +91,8 @@ fn check_rounds(seed: Int) {
 fn main() {
   for seed in 0..12 { check_rounds(seed) }
   check_gradient()
+  check_million("a pen for each move", false, (million, million - 1), _ => [
+    :pen(0.0 / 0.0),
+    :forward(1),
+  ])
 }

@@ -1,13 +1,10 @@
 // Draws a million moves in degrees, arranges them, and checks the totals.
 
 import turtle { Command, Turtle }
-
-pub data WrongAnswer { figure: Text }
-
-pub const million = 1_000_000
+import ./common { WrongAnswer, million }
 
 // `draw` gives the commands for each move. `expected` is the lines and the pen changes afterward.
-pub fn check(
+pub fn check_million(
   figure: Str,
   keep_direction: Bool,
   expected: (Int, Int),

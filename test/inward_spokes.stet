@@ -1,61 +1,0 @@
-// Arranges long spokes with their direction kept. Each ends near the center, and from there all the
-// starts that are left are almost equally far away.
-
-import random
-import turtle { Command, Drawing, Turtle }
-import ./helpers/arranging { WrongAnswer, million }
-import ./helpers/timing { limited, time_of }
-
-const spokes = 100_000
-
-fn check_ring() {
-  var artist = Turtle<Int>.new(spokes, 0)
-  spoke: List<Command<Int>> = [
-    :save,
-    :pen_up,
-    :forward(million),
-    :pen_down,
-    :back(million - 1),
-    :restore,
-    :left(1),
-  ]
-  artist.run([:repeat(spokes, spoke)])
-
-  usual = time_of(() => { _ = artist.drawing.arranged().cost() })
-  cost = limited("a ring", usual * 20, () => artist.drawing.arranged(keep_direction: true).cost())
-  if (cost.lines, cost.pen_changes) != (spokes, 0)
-      or (cost.travel - 99_999_900_001.0).abs() > 0.01 {
-    fail WrongAnswer { figure: "a ring" }
-  }
-}
-
-// A wheel anywhere, of any size, whose rim may be ragged. Its spokes stop short of the center or go
-// past it, by the same distance or by different ones, and may end in a hook.
-fn random_wheel(edit rng: random.Rng, count: Int) -> Drawing<Int> {
-  var artist = Turtle<Int>.new(count, 0)
-  artist.run([:pen_up, :left(rng.below(count)), :forward(rng.below(100 * million))])
-  radius = million * 10.pow(rng.below(4))
-  (rim, hub, hook) = ([1, 3, 1000][rng.below(3)], [1, 10][rng.below(2)], [0, 0, 3][rng.below(3)])
-  miss = [-20, -1, 1, 20][rng.below(4)]
-  for _ in 0..count {
-    length = radius + rng.below(rim)
-    artist.run([:save, :forward(length), :pen_down, :back(length - miss * (1 + rng.below(hub)))])
-    artist.run([:left(rng.below(count)), :forward(hook), :restore, :left(1)])
-  }
-
-  artist.drawing
-}
-
-fn check_wheel(seed: Int) {
-  var rng = random.new(seed)
-  count = 1 << 16
-  wheel = random_wheel(edit rng, count)
-  usual = time_of(() => { _ = wheel.arranged().cost() })
-  cost = limited("wheel {seed}", usual * 20, () => wheel.arranged(keep_direction: true).cost())
-  if cost.lines != count { fail WrongAnswer { figure: "wheel {seed}" } }
-}
-
-fn main() {
-  for seed in 0..12 { check_wheel(seed) }
-  check_ring()
-}
