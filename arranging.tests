@@ -1,7 +1,6 @@
 // Examples of arranging a drawing, through the calls that a user makes.
 
 import ./helpers { Commands, drawn, outline, shapes }
-import ./turtle { Bounds, Command, Cost, Drawing, Point, Turtle, max_travel }
 
 // Draws lines along the axes of a circle with 4 divisions, through these points.
 fn through(lines: List<List<(Int, Int)>>) -> Drawing<Text> {

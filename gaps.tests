@@ -2,7 +2,6 @@
 
 import random
 import ./helpers { Commands, drawn, outline, shapes }
-import ./turtle { Command, Cost, Drawing, Gap, Turtle, max_travel }
 
 test "a ring of ten stars is one line again" {
   star: Command<Text> = :repeat(5, [:forward(100), :right(144)])

@@ -6,7 +6,7 @@
 
 pub module
 
-part drawing, saves
+part arranging, drawing, gaps, polylines, retraces, saves
 
 import ./batch { Batch }
 import ./chains { Leg }
