@@ -127,9 +127,9 @@ All pens are compared with each other once, wherever they draw, so 50,000 take a
 ## What's proved
 The proofs are about the exact positions that a turtle and a drawing keep. **That the float points you get are at those positions is only tested.** The proofs say nothing about a call that panics, or about how long one takes, and only the last rule covers a call that fails. They're checked for a few sample types of pen, one of which holds a float, and none of which has an `equals` of its own.
 
-They compare places by *rulers* (rulers.stet), which are all the ways to give each direction a whole number so that regular polygons add up to zero. That two places are the same in the plane exactly when every ruler agrees is known algebra, which isn't checked here.
+They compare places by *rulers* (proofs/rulers.stet), which are all the ways to give each direction a whole number so that regular polygons add up to zero. That two places are the same in the plane exactly when every ruler agrees is known algebra, which isn't checked here.
 
-- **A run does what its commands say,** whatever lists and repeats they stand in. The position, the heading, the pen and the saved states end as they do in the short model in meaning.stet. The drawing gains just the moves that were made with the pen down, in order, each at its place and with its pen or an equal one.
+- **A run does what its commands say,** whatever lists and repeats they stand in. The position, the heading, the pen and the saved states end as they do in the short model in proofs/meaning.stet. The drawing gains just the moves that were made with the pen down, in order, each at its place and with its pen or an equal one.
 - **Restoring brings back exactly the position, heading and pen that were saved,** and whether the pen was down. That holds across runs, inside one list, and at any depth of repeats.
 - **A turtle is called closed exactly when the moves that led it there cancel,** for every division of the circle.
 - **The polylines share out the drawing's moves, in order.** Each has moves of one pen that join end to end, and one more point than moves. It's called closed exactly when those moves cancel, and then its last point is the same as its first.
@@ -141,7 +141,7 @@ They compare places by *rulers* (rulers.stet), which are all the ways to give ea
 - **The bounds of a polyline or a drawing hold all of its points,** if none of those is NaN.
 - **A run fails exactly when it would go past a limit, or restore with nothing saved.** The limits are those on travel, on nesting and on `max_commands`. The same goes for `repetitions_to_close`, which starts with no travel and no saves.
 
-proved.stet states several of these as laws about the calls that a user makes.
+proofs/proved.stet states several of these as laws about the calls that a user makes.
 
 ## What's only tested
 - That the float points are where the exact positions are, and are never NaN, and that bounds are no larger than they have to be.

@@ -5,8 +5,8 @@ import ./exact { Circle, Move, Position }
 import ./places { Places }
 import ./plane { Point, Projector }
 import ./route { nearest_first }
-import ./rulers { is_ruler, measure, reading }
-import ./trail { Ends, segments_of, times_drawn }
+import ./proofs/rulers { is_ruler, measure, reading }
+import ./proofs/trail { Ends, segments_of, times_drawn }
 
 pub type Batch<Pen: Owned> {
   pub readonly pen: Pen,

@@ -8,14 +8,14 @@
 
 part proofs/factoring, proofs/polygons, proofs/uniqueness, proofs/weights
 
-import ./primes {
+import ./proofs/equal_turns { closes_if_parts_do, each_once, full_turns_change_nothing }
+import ./proofs/primes {
   divides_in_turn, divides_past_power, divisor_has_none_below, has_no_divisor_below, is_power_of,
   is_prime, least_divisor_is_prime, next_power, power_divides_other, prime_if_none_to_root,
 }
-import ./rulers {
+import ./proofs/rulers {
   fits, is_ruler, is_same_place, measure, other_sides_cancel, polygon, reading, readings,
 }
-import ./stars { closes_if_parts_do, each_once, full_turns_change_nothing }
 
 // A position may need almost one number for each direction, so memory sets a limit. This one has
 // room for seconds of arc.

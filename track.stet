@@ -6,8 +6,8 @@ import leb128
 import ./coverage { Span }
 import ./exact { Circle, Direction, Move, Position }
 import ./packing { bytes_of, bytes_of_terms, put_terms }
-import ./rulers { is_ruler, measure, opposites_cancel, reading }
-import ./trail { Step, counted_backward, counted_from_base, is_among, step_at }
+import ./proofs/rulers { is_ruler, measure, opposites_cancel, reading }
+import ./proofs/trail { Step, counted_backward, counted_from_base, is_among, step_at }
 
 // The positions that are a whole number of steps from `anchor`, along `axis`. Two moves get equal
 // tracks exactly when they're parallel, and one's start is a whole number of steps along the line

@@ -10,21 +10,21 @@ part arranging, drawing, gaps, polylines, retraces, saves
 
 import ./batch { Batch }
 import ./chains { Leg }
-import ./demands {
-  a_part_asks_no_more, are_within_limits, can_spend, depth_of, has_spent, travel_of, work_of,
-}
 import ./exact { Circle, equal_if_same_place }
 import ./ink { Ink, Past }
-import ./meaning {
-  Walker, fails_if_a_part_does, fails_if_a_pass_does, grew_by, open_saves, pose_of,
-}
-import ./motifs { comes_back, drifts_away, has_effect, is_back_after }
 import ./plane { Projector, are_numbers, bounds_of, distance }
 import ./rounds { Rounds }
-import ./rulers { fits, is_ruler, is_same_place, measure, reading, truly_closes }
-import ./stars { turned_ruler }
 import ./track { Run, Track, key_of, keys_differ, makes }
-import ./trail {
+import ./proofs/demands {
+  a_part_asks_no_more, are_within_limits, can_spend, depth_of, has_spent, travel_of, work_of,
+}
+import ./proofs/equal_turns { turned_ruler }
+import ./proofs/meaning {
+  Walker, fails_if_a_part_does, fails_if_a_pass_does, grew_by, open_saves, pose_of,
+}
+import ./proofs/repetitions { comes_back, drifts_away, has_effect, is_back_after }
+import ./proofs/rulers { fits, is_ruler, is_same_place, measure, reading, truly_closes }
+import ./proofs/trail {
   Ends, Segment, Step, adds_only_crossings, are_lines_of, draws, have_same_steps, is_picked_up_once,
   is_same_pen, leads_on, one_more_line, segment_of, segments_of, times_drawn,
 }

@@ -1,13 +1,13 @@
 // What repeating a motif does, for the proofs. Nothing here is built.
 
-import ./exact { Move, max_divisions }
-import ./meaning { Pose, Walker }
-import ./rulers { fits, is_ruler, measure, reading }
-import ./stars {
+import ../exact { Move, max_divisions }
+import ../turtle { Command }
+import ./equal_turns {
   comes_round_in, full_turns_change_nothing, not_round_sooner, polygon_closes, star,
   star_is_polygon, turned_reading, turned_ruler, turning_keeps_a_ruler,
 }
-import ./turtle { Command }
+import ./meaning { Pose, Walker }
+import ./rulers { fits, is_ruler, measure, reading }
 
 // Whether the motif takes a new turtle along `shift`, and turns it by `turn`.
 pub spec fn has_effect<Pen: Owned + Equal>(

@@ -1,6 +1,6 @@
 // What a list of commands asks of a turtle's limits, for the proofs. Nothing here is built.
 
-import ./turtle { Command, max_nesting, max_travel }
+import ../turtle { Command, max_nesting, max_travel }
 
 // How many steps the commands move in all, with the pen up or down.
 pub spec fn travel_of<Pen: Owned>(commands: [Command<Pen>]) -> Int {

@@ -1,12 +1,12 @@
 // Laws about several calls. This file is only here for its proofs, and users can't import it.
 
-import ./exact { max_divisions }
+import ../exact { max_divisions }
+import ../turtle { Command, Divisions, Drawing, Gap, Polyline, State, Turtle, positions_agree }
 import ./meaning { Walker, branch_is_undone, open_saves, pose_of }
 import ./rulers { is_ruler, reading }
 import ./trail {
   Ends, adds_only_crossings, are_lines_of, have_same_steps, is_picked_up_once, times_drawn,
 }
-import ./turtle { Command, Divisions, Drawing, Gap, Polyline, State, Turtle, positions_agree }
 
 // A turtle is called closed exactly when the moves that led it there add up to nothing.
 pub fn closes(divisions: Divisions, commands: [Command<Text>]) -> Bool {

@@ -4,9 +4,9 @@
 // one chosen pen drew. The claims hold for every ruler and every pen, so they fix each move's place
 // and its pen. They can't just name that pen, since equal pens such as 0.0 and -0.0 share a line.
 
-import ./exact { Move }
+import ../exact { Move }
+import ../turtle { Polyline }
 import ./rulers { measure, reading }
-import ./turtle { Polyline }
 
 // A move that was drawn. `stride` is the ruler's reading for one step in its direction.
 pub spec data Segment { has_pen: Bool, from: Int, stride: Int, steps: Int }

@@ -1,8 +1,8 @@
 // What a list of commands means, for the proofs. Nothing here is built.
 
+import ../turtle { Command, State }
 import ./rulers { measure, reading }
 import ./trail { Segment, is_same_pen }
-import ./turtle { Command, State }
 
 // A turtle as one ruler sees it. Its place is just the total of the moves that led there.
 pub spec data Pose<Pen: Owned> { place: Int, heading: Int, pen: Pen, is_pen_down: Bool }

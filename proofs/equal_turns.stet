@@ -1,6 +1,7 @@
-// Stars close, as regular polygons do. This is only for the proofs.
+// Steps with an equal turn after each make a *star*, which closes as a regular polygon does. This
+// is only for the proofs.
 
-import ./exact { max_divisions }
+import ../exact { max_divisions }
 import ./rulers { is_ruler, polygon, reading }
 
 // The total of some steps, with the same turn after each.

@@ -5,7 +5,7 @@
 // A walk that measures zero by every ruler is, up to a factor, a sum of regular polygons. So it
 // truly closes.
 
-import ./exact { Direction, Move, max_divisions }
+import ../exact { Direction, Move, max_divisions }
 
 pub spec fn reading(ruler: [Int], direction: Int) -> Int {
   opaque
