@@ -5,7 +5,8 @@ part of turtle
 // The length of a gap between two lines, in steps.
 pub type Gap = Int where it >= 0
 
-// The same moves, and a crossing wherever the pen can stay down from one stroke to the next.
+// The same moves, and a crossing wherever the pen can stay down from one stroke to the next. The
+// drawing and the ink are those from `first_copies`.
 fn Drawing.joined(take self, ink: Ink<Pen>, longest_gap: Gap) -> Drawing<Pen> {
   spec kept = old self
   claim result.circle == kept.circle
@@ -42,6 +43,9 @@ fn Drawing.joined(take self, ink: Ink<Pen>, longest_gap: Gap) -> Drawing<Pen> {
       }
     }
 
+    // The past then has every move before this stroke, and all of the move that begins it. That one
+    // is in the stroke's own pen, so it can't stop the crossing.
+    past.advance_to(ink, time: done)
     crossing = joined.crossing_to(stroke, ink, past, longest_gap)
     prove every ruler: List<Int>, chosen: Pen {
       if is_ruler(ruler, kept.divisions()) {
@@ -64,7 +68,6 @@ fn Drawing.joined(take self, ink: Ink<Pen>, longest_gap: Gap) -> Drawing<Pen> {
       }
     }
 
-    past.advance(ink, stroke.moves.size)  // Each move that was kept made one mark.
     joined.add_stroke(stroke, crossing)
   }
 

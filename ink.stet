@@ -5,13 +5,14 @@ import ./rounds { Rounds }
 
 type Layer<Pen: Owned> { pen: Pen, coverage: Coverage }
 
-// A span that a pen drew for the first time, with the numbers of its track and its layer there.
-data Mark { track: Size, layer: Size, span: Span }
+// A move that drew something new, with the numbers of its track and of its pen's layer there. The
+// span is the whole move's, since the layer already had any part of it that wasn't new.
+data Mark { time: Size, track: Size, layer: Size, span: Span }
 
 // A pen may hold a float, so it can't be a map's key. A track's pens are searched in turn instead.
 pub type Ink<Pen: Owned + Copy + Equal> {
   tracks: Map<List<u8>, List<Layer<Pen>>>,
-  marks: List<Mark>,          // One for each span that `draw` has returned, in order.
+  marks: List<Mark>,          // In the order drawn.
   rounds: Map<Size, Rounds>,  // For each track with many pens, by its number.
 }
   claim every _, layers in @tracks { have_different_pens(layers) }
@@ -50,12 +51,13 @@ pub fn Ink.may_cross(self, track: List<u8>, pen: Pen, span: Span, past: Past) ->
   number = @tracks.position(track) else return false
   layers = @tracks.value_at(number)
   at = layers.find_where(layer => layer.pen == pen) else return false
-  layers[at].coverage.has_all(span)
-    and not past.has_other_pen_under(Mark { track: number, layer: at, span })
+  layers[at].coverage.has_all(span) and not past.has_other_pen_under(number, at, span)
 }
 
-// Draws a span, and returns the parts of it that this pen hadn't drawn, in ascending order.
-pub fn Ink.draw(edit self, track: List<u8>, pen: Pen, span: Span) -> List<Span> {
+// Draws a span, and returns the parts of it that this pen hadn't drawn, in ascending order. The
+// time is for a Past to go by. It may stay the same from one call to the next, but can't go back.
+pub fn Ink.draw(edit self, track: List<u8>, pen: Pen, span: Span, time: Size) -> List<Span> {
+  require time >= (@marks.last()?.time else 0)
   claim every step: Int {
     any_has(result, step) == (span.has(step) and not (old self).has(track, pen, step))
   }
@@ -77,32 +79,34 @@ pub fn Ink.draw(edit self, track: List<u8>, pen: Pen, span: Span) -> List<Span> 
 
   if at == layers.size { layers.push(Layer { pen, coverage: Coverage.new() }) }
   fresh = layers[at].coverage.cover(span)
-  for part in fresh { @marks.push(Mark { track: number, layer: at, span: part }) }
+  if not fresh.is_empty() { @marks.push(Mark { time, track: number, layer: at, span }) }
   fresh
 }
 
-// An Ink as it was after its first few marks. It only has the tracks that several pens share.
-pub type Past { marks: Size, tracks: Map<Size, List<Coverage>> }
+// An Ink as it was at an earlier time. It only has the tracks that several pens share.
+pub type Past {
+  next_mark: Size,                    // The first of the ink's marks that it hasn't taken in.
+  tracks: Map<Size, List<Coverage>>,  // What each layer had drawn, by the track's number.
+}
 
-pub fn Past.new() -> Past { Past { marks: 0, tracks: Map() } }
+pub fn Past.new() -> Past { Past { next_mark: 0, tracks: Map() } }
 
-// Takes in this many more of the ink's marks.
-pub fn Past.advance<Pen: Owned + Copy + Equal>(edit self, ink: Ink<Pen>, count: Size) {
-  for mark in ink.marks[@marks..@marks + count] {
+// Takes in all that the ink drew up to this time, and at it.
+pub fn Past.advance_to<Pen: Owned + Copy + Equal>(edit self, ink: Ink<Pen>, time: Size) {
+  while ink.marks.get(@next_mark) is some(mark) and mark.time <= time {
+    @next_mark += 1
     if ink.tracks.value_at(mark.track).size == 1 { continue }
     edit layers = @tracks.get_or_insert(mark.track, [])
     if mark.layer == layers.size { layers.push(Coverage.new()) }
     _ = layers[mark.layer].cover(mark.span)
   }
-
-  @marks += count
 }
 
-// Whether the mark shares a step with another layer of its track.
-fn Past.has_other_pen_under(self, mark: Mark) -> Bool {
-  layers = @tracks.get(mark.track) else return false
+// Whether any layer of the track but this one has a step of the span.
+fn Past.has_other_pen_under(self, track: Size, own_layer: Size, span: Span) -> Bool {
+  layers = @tracks.get(track) else return false
   for layer, coverage in layers {
-    if layer != mark.layer and coverage.has_any(mark.span) { return true }
+    if layer != own_layer and coverage.has_any(span) { return true }
   }
 
   false

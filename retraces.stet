@@ -30,7 +30,8 @@ pub fn Drawing.without_retraces(self, longest_gap: Gap = 0) -> Drawing<Pen> {
   if longest_gap == 0 { kept } else { kept.joined(ink, longest_gap) }
 }
 
-// The first copy of each step, and the ink that those lay down.
+// The first copy of each step, and the ink that those lay down. In that ink, a move's time is the
+// number of strokes that had been kept before it.
 fn Drawing.first_copies(self) -> (Drawing<Pen>, Ink<Pen>) {
   claim result.0.divisions() == @divisions()
   claim every ruler: List<Int>, chosen: Pen {
@@ -93,7 +94,7 @@ fn Drawing.add_new_steps(edit self, edit ink: Ink<Pen>, pen: Pen, start: Positio
   }
 
   run = Run.of(@circle, start, move)
-  fresh = ink.draw(run.track.key(), pen, run.span())
+  fresh = ink.draw(run.track.key(), pen, run.span(), time: @strokes.size)
   prove every track: Track {
     if key_of(track) == key_of(run.track) { track == run.track }
   } by {
