@@ -84,7 +84,10 @@ fn Drawing.batches(self) -> List<Batch<Pen>> {
 
     position = position.plus(stroke.jump, 1)
     spec start = position
-    at = batch_for(stroke.pen, batches, edit rounds)
+
+    // Unlike `Ink.draw`, this guesses however few the pens are, since it has only one history to
+    // keep.
+    at = rounds.find(stroke.pen, batches, batch => batch.pen)
     if at == batches.size { batches.push(Batch.new(stroke.pen)) }
     spec ready = batches
     batches[at].add(@circle, edit position, stroke.moves)
@@ -103,12 +106,6 @@ fn Drawing.batches(self) -> List<Batch<Pen>> {
   }
 
   batches
-}
-
-// The place of the pen's batch, or of a new one. A pen that isn't equal to itself would search them
-// all in vain, for each of its moves.
-fn batch_for<Pen: Owned + Equal>(pen: Pen, batches: [Batch<Pen>], edit rounds: Rounds) -> Size {
-  if pen == pen { rounds.find(batches, batch => batch.pen == pen) } else { batches.size }
 }
 
 fn Drawing.add_batch(edit self, batch: Batch<Pen>, route: [Leg]) {

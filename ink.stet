@@ -1,7 +1,7 @@
 // Which steps each pen has drawn on each track. A track is named by its key.
 
 import ./coverage { Coverage, Span, any_has }
-import ./rounds { Rounds }
+import ./pens { Rounds, search_for }
 
 type Layer<Pen: Owned> { pen: Pen, coverage: Coverage }
 
@@ -9,7 +9,8 @@ type Layer<Pen: Owned> { pen: Pen, coverage: Coverage }
 // span is the whole move's, since the layer already had any part of it that wasn't new.
 data Mark { time: Size, track: Size, layer: Size, span: Span }
 
-// A pen may hold a float, so it can't be a map's key. A track's pens are searched in turn instead.
+// Each track has a layer for each of its pens, in the order that they first drew there. Tracks and
+// layers are numbered by their places, which never change.
 pub type Ink<Pen: Owned + Copy + Equal> {
   tracks: Map<List<u8>, List<Layer<Pen>>>,
   marks: List<Mark>,          // In the order drawn.
@@ -17,7 +18,9 @@ pub type Ink<Pen: Owned + Copy + Equal> {
 }
   claim every _, layers in @tracks { have_different_pens(layers) }
 
-// With fewer pens on a track, it's as quick to search them as to guess.
+// A drawing can have millions of tracks, nearly all with a pen or two. So `draw` only guesses on a
+// track with this many, and the others have no Rounds to make room for. Guessing from 16 pens up
+// took 30% longer, on a grid in a few dozen random colors.
 const many_pens = 256
 
 spec fn have_different_pens<Pen: Owned + Equal>(layers: [Layer<Pen>]) -> Bool {
@@ -50,8 +53,13 @@ pub fn Ink.may_cross(self, track: List<u8>, pen: Pen, span: Span, past: Past) ->
 
   number = @tracks.position(track) else return false
   layers = @tracks.value_at(number)
-  at = layers.find_where(layer => layer.pen == pen) else return false
-  layers[at].coverage.has_all(span) and not past.has_other_pen_under(number, at, span)
+
+  // This doesn't guess, since the Rounds follow the order of the moves. A second history, for the
+  // gaps, would only cost time wherever the pens come in no regular order.
+  at = search_for(pen, layers, layer => layer.pen)
+  at < layers.size
+    and layers[at].coverage.has_all(span)
+    and not past.has_other_pen_under(number, at, span)
 }
 
 // Draws a span, and returns the parts of it that this pen hadn't drawn, in ascending order. The
@@ -72,9 +80,9 @@ pub fn Ink.draw(edit self, track: List<u8>, pen: Pen, span: Span, time: Size) ->
   number = @tracks.position_or_insert(track, [])
   edit layers = @tracks.value_at(number)
   at = if layers.size < many_pens {
-    layers.find_where(layer => layer.pen == pen) else layers.size
+    search_for(pen, layers, layer => layer.pen)
   } else {
-    @rounds.get_or_insert_by(number, () => Rounds.new()).find(layers, layer => layer.pen == pen)
+    @rounds.get_or_insert_by(number, () => Rounds.new()).find(pen, layers, layer => layer.pen)
   }
 
   if at == layers.size { layers.push(Layer { pen, coverage: Coverage.new() }) }

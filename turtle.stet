@@ -12,8 +12,8 @@ import ./batch { Batch }
 import ./chains { Leg }
 import ./exact { Circle, equal_if_same_place }
 import ./ink { Ink, Past }
+import ./pens { Rounds }
 import ./plane { Projector, are_numbers, bounds_of, distance }
-import ./rounds { Rounds }
 import ./track { Run, Track, key_of, keys_differ, makes }
 import ./proofs/demands {
   a_part_asks_no_more, are_within_limits, can_spend, depth_of, has_spent, travel_of, work_of,
