@@ -27,6 +27,11 @@ data Search { from: Point, at_least: F64 }
 // With fewer points, it's as quick to look at each as to fit a slanted rectangle.
 const many_points = 16
 
+// Reusing a search from another place costs time, so it has to promise a bound that's off by this
+// many times less. Anything from 1 to 16 does about as well. With 0, scattered dashes take 12% more
+// work, and with 64, wheels of spokes take 30% more. Changing it can change how a tie goes.
+const least_gain = 4.0
+
 data Best { leaf: Size?, distance: F64 }
 
 // The points are numbered from 0, in this order.
@@ -92,32 +97,52 @@ pub fn Finder.take_nearest(edit self, from: Point) -> Size? {
 }
 
 // None of the node's points is nearer than this. For a leaf, it's exact. Searches spend most of
-// their time here, so it's inline.
+// their time here, so it's inline, and so are the two that it calls.
 inline fn Node.least_distance(self, from: Point) -> F64 {
   bounds = @bounds else return F64.infinity()
-  if @last_search is some(search) and search.from == from { return search.at_least }
-  upright = bounds.distance_from(from)
-
-  // Only one node at each depth is around `from`, so it's quickest just to look in that one.
-  if upright == 0.0 { return upright }
-  slanted = @slanted else return upright
-  by_shape = max(upright, slanted.least_distance(from))
-  if @last_search is some(search) and search.is_worth_reusing(from, slanted) {
-    return max(by_shape, slanted.least_distance_after_move(search.from, search.at_least, from))
+  match @last_search {
+    some(search) => search.least_distance(from, bounds, @slanted)
+    none => least_by_shape(from, bounds, @slanted)
   }
-
-  by_shape
 }
 
-// The rectangle alone can be off by its thickness, and a search from another place by about its
-// length times the move, over the distance. Ordinary drawings would pay for reusing every search.
+// The distance to the farther of a node's two rectangles. It's 0 just if the upright one is around
+// `from`. Only one node at each depth is, so it's quicker to look in that one than to bound it.
+inline fn least_by_shape(from: Point, bounds: Bounds, slanted: Box<Slanted>?) -> F64 {
+  upright = bounds.distance_from(from)
+  if upright > 0.0 and slanted is some(rectangle) {
+    max(upright, rectangle.least_distance(from))
+  } else {
+    upright
+  }
+}
+
+// The least distance of a node that has had this search. From the same place, the search's answer
+// stands. From another, some of it is lost to the move, and the node's shape may tell more.
+inline fn Search.least_distance(self, from: Point, bounds: Bounds, slanted: Box<Slanted>?) -> F64 {
+  if from == @from { return @at_least }
+  by_shape = least_by_shape(from, bounds, slanted)
+  if by_shape > 0.0 and slanted is some(rectangle) and @is_worth_reusing(from, rectangle) {
+    max(by_shape, rectangle.least_distance_after_move(@from, @at_least, from))
+  } else {
+    by_shape
+  }
+}
+
+// The slanted rectangle alone can be off by its thickness. A search from another place can be off
+// by about the rectangle's length times the move, over the distance.
 fn Search.is_worth_reusing(self, from: Point, slanted: Slanted) -> Bool {
   moved = (from.x - @from.x).abs() + (from.y - @from.y).abs()
-  4.0 * moved * slanted.bounds.width() < @at_least * slanted.bounds.height()
+  (length, thickness) = (slanted.bounds.width(), slanted.bounds.height())
+  least_gain * moved * length < @at_least * thickness
 }
 
-// Looks for a better leaf in a node with this least distance, and returns what's then known of
-// that.
+// Looks in a node for a leaf that's nearer than the best so far, which it then replaces. `at_least`
+// is the node's least distance from `from`, which the caller has already worked out.
+//
+// Returns a distance that none of the node's points is nearer than. For a leaf, or a node that's
+// too far to look in, that's just `at_least`. Otherwise it comes from the two halves, and is kept
+// for the next search.
 fn Finder.search(edit self, node: Size, from: Point, at_least: F64, edit best: Best) -> F64 {
   if at_least >= best.distance { return at_least }
   :halves(lower, upper) = @nodes[node].contents else {
