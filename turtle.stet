@@ -19,9 +19,7 @@ import ./proofs/demands {
   a_part_asks_no_more, are_within_limits, can_spend, depth_of, has_spent, travel_of, work_of,
 }
 import ./proofs/equal_turns { turned_ruler }
-import ./proofs/meaning {
-  Walker, fails_if_a_part_does, fails_if_a_pass_does, grew_by, open_saves, pose_of,
-}
+import ./proofs/meaning { Walker, fails_if_a_part_does, fails_if_a_pass_does, pose_of }
 import ./proofs/repetitions { comes_back, drifts_away, has_effect, is_back_after }
 import ./proofs/rulers { fits, is_ruler, is_same_place, measure, reading, truly_closes }
 import ./proofs/trail {
@@ -113,12 +111,6 @@ pub fn Turtle.new(divisions: Divisions, take pen: Pen) -> Turtle<Pen> {
 // command counts each time that it's reached, and so does each pass of a repeat.
 pub fn Turtle.run(edit self, commands: [Command<Pen>], max_commands: Size? = none) fails Problem {
   claim @circle == old @circle
-  claim if succeeds and open_saves(commands) is some(open) {
-    grew_by(old @saved.all, @saved.all, open)
-  }
-
-  claim if succeeds and commands is [:save] { @has_saved(old self) }
-  claim if succeeds and commands is [:restore] { @has_restored(old self) }
   claim every ruler: List<Int>, chosen: Pen {
     if succeeds and is_ruler(ruler, @circle.divisions) {
       identical(@walker(ruler, chosen), (old self).walker(ruler, chosen).after(ruler, commands))
@@ -236,12 +228,6 @@ fn Turtle.run_nested(edit self, commands: [Command<Pen>], nesting: Int, edit bud
     fails Problem {
   proved require 0 <= nesting <= max_nesting
   claim @circle == old @circle
-  claim if succeeds and open_saves(commands) is some(open) {
-    grew_by(old @saved.all, @saved.all, open)
-  }
-
-  claim if succeeds and commands is [:save] { @has_saved(old self) }
-  claim if succeeds and commands is [:restore] { @has_restored(old self) }
   claim every ruler: List<Int>, chosen: Pen {
     if succeeds and is_ruler(ruler, @circle.divisions) {
       identical(@walker(ruler, chosen), (old self).walker(ruler, chosen).after(ruler, commands))
@@ -283,15 +269,6 @@ fn Turtle.run_nested(edit self, commands: [Command<Pen>], nesting: Int, edit bud
 fn Turtle.obey(edit self, command: Command<Pen>, nesting: Int, edit budget: Size?) fails Problem {
   proved require 0 <= nesting <= max_nesting
   claim @circle == old @circle
-  claim if succeeds {
-    match command {
-      :save => @has_saved(old self)
-      :restore => @has_restored(old self)
-      :repeat(_, body) => if open_saves(body) == 0 { identical(@saved.all, old @saved.all) }
-      else => identical(@saved.all, old @saved.all)
-    }
-  }
-
   claim every ruler: List<Int>, chosen: Pen {
     if succeeds and is_ruler(ruler, @circle.divisions) {
       identical(@walker(ruler, chosen), (old self).walker(ruler, chosen).obeying(ruler, command))
@@ -389,21 +366,18 @@ fn Turtle.turn(edit self, turn: Int) { @state.heading = @circle.turned(@state.he
 
 fn Turtle.save(edit self) { @saved.push(@state) }
 
-fn Turtle.restore(edit self) fails Problem { @state = @saved.pop() else fail :nothing_saved }
+fn Turtle.restore(edit self) fails Problem {
+  // The walker shows that the moves stay. This adds that they stay divided into the same lines.
+  claim identical(@drawing, old @drawing)
+
+  @state = @saved.pop() else fail :nothing_saved
+}
 
 internal spec fn Turtle.divisions(self) -> Int { @circle.divisions }
 
 internal spec fn Turtle.walker(self, ruler: [Int], chosen: Pen) -> Walker<Pen> {
   saved = @saved.all.map(each => pose_of(ruler, each))
   Walker { pose: pose_of(ruler, @state), saved, chosen, trail: @drawing.trail(ruler, chosen) }
-}
-
-spec fn Turtle.has_saved(self, before: Turtle<Pen>) -> Bool {
-  identical(@saved.all, before.saved.all + [before.state]) and identical(@state, before.state)
-}
-
-spec fn Turtle.has_restored(self, before: Turtle<Pen>) -> Bool {
-  identical(@saved.all + [@state], before.saved.all) and identical(@drawing, before.drawing)
 }
 
 // What the claims say by rulers therefore holds of the exact positions that users compare.

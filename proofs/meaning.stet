@@ -83,11 +83,6 @@ pub spec fn open_saves<Pen: Owned>(commands: [Command<Pen>]) -> Int? {
   }
 }
 
-// Whether a stack has this many more states on it, and the ones below them are untouched.
-pub spec fn grew_by<Pen: Owned>(before: [State<Pen>], after: [State<Pen>], count: Int) -> Bool {
-  count >= 0 and after.size == before.size + count and identical(after[..before.size], before)
-}
-
 // A branch changes only the trail, wherever it stands. This holds for any walker, so it also holds
 // in each pass of a repeat, however deep.
 pub proof fn branch_is_undone<Pen: Owned + Equal>(
@@ -122,7 +117,8 @@ proof fn one_after_another<Pen: Owned + Equal>(
   }
 }
 
-proof fn earlier_saves_stay<Pen: Owned + Equal>(
+// Commands that restore only what they saved leave the saves below theirs as they were.
+pub proof fn earlier_saves_stay<Pen: Owned + Equal>(
   walker: Walker<Pen>,
   ruler: [Int],
   commands: [Command<Pen>],

@@ -2,7 +2,7 @@
 
 import ../exact { max_divisions }
 import ../turtle { Command, Divisions, Drawing, Gap, Polyline, State, Turtle, positions_agree }
-import ./meaning { Walker, branch_is_undone, open_saves, pose_of }
+import ./meaning { Walker, branch_is_undone, earlier_saves_stay, open_saves, pose_of }
 import ./rulers { is_ruler, reading }
 import ./trail {
   Ends, adds_only_crossings, are_lines_of, have_same_steps, is_picked_up_once, times_drawn,
@@ -82,9 +82,20 @@ pub proof fn there_are_rulers() { claim is_ruler([1, 0, -1, 0], 4) }
 pub fn branch(edit artist: Turtle<Text>, commands: [Command<Text>]) {
   claim if succeeds and open_saves(commands) == 0 { identical(artist.state, old artist.state) }
 
+  spec before = artist
   artist.run([:save])
   artist.run(commands)
   artist.run([:restore])
+  prove every ruler: List<Int> {
+    if open_saves(commands) == 0 and is_ruler(ruler, artist.divisions()) {
+      pose_of(ruler, artist.state) == pose_of(ruler, before.state)
+    }
+  } by {
+    earlier_saves_stay(before.walker(ruler, "black").after(ruler, [:save]), ruler, commands)
+  }
+
+  proof positions_agree(artist, before)
+  proof there_is_a_ruler(artist.divisions())
 }
 
 // The same holds when the save and the restore stand in one list, after other commands.
