@@ -30,7 +30,6 @@ pub fn Drawing.arranged(self, first: [Pen] = [], keep_direction: Bool = false) -
   var arranged = Drawing<Pen>.new(@circle), projector = Projector.new(@circle.divisions)
   var machine = Point { x: 0.0, y: 0.0 }
   for done, batch in batches {
-    invariant arranged.circle == @circle
     invariant every ruler: List<Int>, chosen: Pen, ends: Ends {
       if is_ruler(ruler, @divisions()) and ends.is_directed == keep_direction {
         times_drawn(arranged.trail(ruler, chosen), ends)
@@ -130,7 +129,6 @@ fn Drawing.add_batch(edit self, batch: Batch<Pen>, route: [Leg]) {
   }
 
   for done, leg in route {
-    invariant @circle == old @circle
     invariant every ruler: List<Int>, chosen: Pen, ends: Ends {
       if is_ruler(ruler, @divisions()) and (not ends.is_directed or batch.keeps_direction(route)) {
         added = if is_same_pen(batch.pen, chosen) {
@@ -141,16 +139,6 @@ fn Drawing.add_batch(edit self, batch: Batch<Pen>, route: [Leg]) {
 
         times_drawn(@trail(ruler, chosen), ends)
           == times_drawn((old self).trail(ruler, chosen), ends) + added
-      }
-    }
-
-    invariant every ruler: List<Int>, chosen: Pen {
-      if is_ruler(ruler, @divisions()) {
-        continues_in(
-          @trail(ruler, chosen),
-          (old self).trail(ruler, chosen),
-          is_same_pen(batch.pen, chosen),
-        )
       }
     }
 

@@ -81,7 +81,6 @@ pub fn Batch.add(edit self, circle: Circle, edit position: Position, moves: [Mov
 
   var from = @places.number(position)
   for done, move in moves {
-    invariant identical(@pen, old @pen)
     invariant if fits_circle { @is_on(circle) and circle.is_standard(position.terms) }
     invariant from < @places.all.size and @places.all[from] == position
     invariant every ruler: List<Int> {
