@@ -1,7 +1,15 @@
 # turtle
-Turns move, turn and branch commands into styled polylines, for plotters, embroidery and teaching. You choose how many parts a full turn has, and positions are kept exactly, as whole numbers of steps in those directions. So a closed figure really closes, and a retraced step is found with no tolerance to tune.
+This package draws by steering an imaginary turtle, for programs that do plotting, embroidery or teaching. You give the turtle commands to move, turn and branch, and get back its trail as polylines, each in a pen of your own type. You choose how many parts a full turn has, and positions are kept exactly, as whole numbers of steps in those directions. So a closed figure really closes, and a retraced step is found with no tolerance to tune.
 
-Add it to a Stet project with `stet add PATH/TO/THIS/FOLDER local/turtle`.
+## A first drawing
+Make a Stet program, and add the package to it.
+
+```sh
+stet new stars tool empty
+cd stars
+stet add PATH/TO/THIS/FOLDER local/turtle
+```
+Put this in src/main.stet, and run `stet run src/main.stet`. It prints the three lines below it.
 
 ```stet
 import local/turtle { Command, Turtle }
@@ -24,7 +32,7 @@ fn main() {
 gold: 6 points, 100.0 wide, closed: true
 green: 2 points, 0.0 wide, closed: false
 ```
-demo/main.stet draws a snowflake, a rosette, a tree and a web of pentagons. Build it with `stet build demo/main.stet -o tmp/demo`, and run `tmp/demo > tmp/figures.svg`.
+For a picture, demo/main.stet draws a snowflake, a rosette, a tree and a web of pentagons. In this package's folder, build it with `stet build demo/main.stet -o tmp/demo`, and run `tmp/demo > tmp/figures.svg`.
 
 ## Using it
 A turtle starts at (0, 0) and faces along the x axis, with its pen down. y grows upward. A pen is any value that can be copied and compared with `==`, and pens that are equal count as one style. **If a pen has its own `equals`, that has to be consistent:** two pens that equal a third must equal each other. So a tolerance won't do, and with one, a line may count as any of the earlier pens that it equals.
@@ -39,26 +47,22 @@ A turtle starts at (0, 0) and faces along the x axis, with its pen down. y grows
 
 | Call | What it gives |
 |-|-|
-| `artist.run(commands)` | Carries them out, and fails with a `Problem` at the first that it can't. If someone else wrote them, pass `max_commands` to limit the work. |
+| `artist.run(commands)` | Carries them out, and fails with a `Problem` at the first that it can't. If someone else wrote them, pass `max_commands` to limit the work, and see [Limits and costs](#limits-and-costs). |
 | `artist.is_closed()` | Whether the turtle is exactly where it started. |
-| `artist.repetitions_to_close(motif)` | The fewest repetitions that bring back the position and the heading, or none if no number does. |
+| `artist.repetitions_to_close(motif)` | The fewest repetitions that bring back the position and the heading, or none if no number does. So a closed triangle without its last turn takes 3. A motif can't restore a state that it didn't save. |
 | `artist.state`, `artist.point()` | The exact position, the heading and the pen, and the position as floats. Only compare positions from turtles with the same divisions, since `==` can't tell the circles apart. |
-| `artist.drawing.polylines()` | The lines, each with its `pen`, `points`, `bounds` and `is_closed`. |
+| `artist.drawing.polylines()` | The lines, each with its `pen`, `points`, `bounds` and `is_closed`. A line ends only where the next move that's drawn starts somewhere else or has another pen. |
 | `artist.drawing.bounds()` | The rectangle around all the lines, or none if there are none. |
 | `artist.drawing.without_retraces(longest_gap)` | The drawing, less each step that an equal pen had already drawn, in either direction. The pen stays down over gaps of up to `longest_gap` steps, which is 0 if it's left out. |
 | `artist.drawing.arranged(first, keep_direction)` | The same moves, in an order that suits a plotter. Both arguments can be left out. |
 | `artist.drawing.cost()` | Its number of `lines`, its `pen_changes` and its `travel` with the pen up. |
 
+## Removing retraces
+`without_retraces` returns a new drawing in which no pen draws a step twice. A move that's partly retraced is cut down to its new parts, and what's left keeps its order and its direction.
+
 Only whole steps count as retraced. Two moves that overlap but share no whole step, such as ones that start the square root of 2 apart on one line, both stay whole.
 
 **Removing retraces can change which color lies on top,** since it's the first copy of a step that stays. A step that's drawn in red, then blue, then red again shows blue afterward.
-
-A circle can have up to 2,097,152 divisions, a turtle can move 10^18 steps in all, and repeats can nest 128 deep.
-
-A million random moves in degrees take about a second to draw and round, and another two seconds and 700 MB to rid of retraces. Three things cost much more:
-- **Many different directions.** A position has a number for each, so time grows with the moves times the directions, and so does the memory for removing retraces. For a polygon with 3,600 sides that's under 20 MB, but 36,000 sides take 1 GB, and 72,000 take 4 GB. A save takes time by the directions too, but it only keeps memory for the moves since the save before it, apart from at most eight that hold a whole position.
-- **Divisions with a large prime factor.** There, one step can need as many numbers as that prime, and a save after that step keeps them. At worst that's 32 MB for a command, whatever `max_commands` is, and a point can be off by a few parts in 10^8 of the steps moved. In degrees or seconds of arc, it's about 1 part in 10^15.
-- **Many different pens on one straight line.** Removing retraces compares each with the others, so 50,000 take a second, and 200,000 take half a minute. Going round them again in the same order adds little, but in no regular order each move searches them all. So does each gap that might be crossed along that line.
 
 ## Keeping the pen down over short gaps
 Removing retraces chops lines up, and each lift can leave a blot or a thread to trim. Give it a `longest_gap`, a whole number of steps from 0 up, to spend a little more ink on fewer lifts. Unlike arranging, that keeps every move in its order and its direction.
@@ -89,8 +93,6 @@ Retraces are removed as usual. Then the pen stays down from a line to the very n
 
 The crossing is one move of its own, and both of its ends stay as points. The joined line may go on to join the next, and it's called closed like any other. The result has bounds and a cost, and can be arranged.
 
-A huge longest gap takes no more time to check than a small one. On a million moves, it adds about a fifth to the time for removing retraces, and about half if every move is a line of its own.
-
 ## Arranging for a plotter
 Lines come out in the order that they were drawn, which can waste a machine's time. `arranged` returns a new drawing in which each pen is picked up once, and draws the fewest lines possible. It keeps every move, so remove the retraces first if you don't want them.
 
@@ -120,16 +122,45 @@ lines: 12, pen changes: 1
 - **The next line** is the one that can be started nearest to the machine, which begins at (0, 0). An open line can be started at either end, or only at its beginning if direction is kept, and a closed one at any of its points. That isn't always the shortest route.
 - **Travel** runs from (0, 0) to the first line, and from each line's end to the next one's start, with no trip home. Picking up the first pen isn't a change.
 
-A million moves in degrees take about 4 seconds and 600 MB to arrange, as one figure or as spokes. As dashes that are scattered by a random walk, they take 10 to 20 seconds and 2.5 GB. Spokes that are drawn inward with their direction kept take about 4 seconds too, or up to half a minute if their ends are scattered round the center. The slowest that were found are billions of times as long as their distance from it, where floats can hardly tell which is nearest: 100,000 spokes of 10^12 steps that stop one short take 5 seconds, and 400,000 on a finer circle take many minutes. Very fine curves can need twice as much memory as they do for removing retraces: a dashed circle of 72,000 dashes takes 7.9 GB, against 3.9.
+## Limits and costs
+A circle can have up to 2,097,152 divisions, a turtle can move 10^18 steps in all, and repeats can nest 128 deep.
 
-All pens are compared with each other once, wherever they draw, so 50,000 take a few seconds, and 200,000 take a minute. Going round them again in the same order adds little, so a million lines in a gradient of 50,000 pens take about 5 seconds. **Very many pens in no regular order are slow,** since each line then searches them all. That time grows with the lines times the pens: among 50,000 pens, it's about 6 seconds for every 100,000 lines. These times are for pens that are whole numbers, and `Text` pens take longer to compare.
+Ordinary drawings are quick. This is about what a million moves in degrees take:
+
+| Job | Time | Memory |
+|-|-|-|
+| Drawing random moves, and rounding them to polylines | 1 second | |
+| Removing their retraces | 2 seconds more | 700 MB |
+| Crossing gaps too, however huge the longest gap is | A fifth more, or half if every move is a line of its own | |
+| Arranging one figure, or spokes | 4 seconds | 600 MB |
+| Arranging dashes that are scattered by a random walk | 10 to 20 seconds | 2.5 GB |
+
+Four kinds of drawing cost much more.
+
+**Many different directions take time and memory,** since a position has a number for each.
+- Time grows with the moves times the directions, and so does the memory for removing retraces. For a polygon with 3,600 sides that's under 20 MB, but 36,000 sides take 1 GB, and 72,000 take 4 GB.
+- Arranging can need twice as much. A dashed circle of 72,000 dashes takes 7.9 GB to arrange, and 3.9 GB to rid of retraces.
+- A save takes time by the directions too. But it only keeps memory for the moves since the save before it, apart from at most eight saves that hold a whole position.
+
+**Divisions with a large prime factor take memory, and give rougher points.**
+- One step can need as many numbers as that prime, and a save after that step keeps them. At worst that's 32 MB for a command, whatever `max_commands` is.
+- A point can be off by a few parts in 10^8 of the steps moved. In degrees or seconds of arc, it's about 1 part in 10^15.
+
+**Very many pens are slow, above all in no regular order.** These times are for pens that are whole numbers, and `Text` pens take longer to compare.
+- Removing retraces compares the pens on each straight line with each other. So 50,000 on one line take a second, and 200,000 take half a minute.
+- Arranging compares all the pens with each other, wherever they draw. So 50,000 take a few seconds, and 200,000 take a minute.
+- Going round them again in the same order adds little to either job. A million lines in a gradient of 50,000 pens take about 5 seconds to arrange.
+- In no regular order, each move that's checked for retraces searches all the pens on its straight line, and each line that's arranged searches all the pens. That time grows with the lines times the pens: among 50,000 pens, arranging takes about 6 seconds for every 100,000 lines.
+- In any order, each gap that might be crossed searches all the pens on its straight line.
+
+**Spokes that are drawn inward can be slow to arrange with their direction kept.**
+- A million usually take about 4 seconds, or up to half a minute if their ends are scattered round the center.
+- The slowest that were found are billions of times as long as their distance from the center, where floats can hardly tell which is nearest. 100,000 spokes of 10^12 steps that stop one short take 5 seconds, and 400,000 on a finer circle take many minutes.
 
 ## What's proved
-The proofs are about the exact positions that a turtle and a drawing keep. **That the float points you get are at those positions is only tested.** The proofs say nothing about a call that panics, or about how long one takes, and only the last rule covers a call that fails. They're checked for a few sample types of pen, one of which holds a float, and none of which has an `equals` of its own.
+These rules are proved of the exact positions that a turtle and a drawing keep. **That the float points you get are at those positions is only tested.**
 
-They compare places by *rulers* (proofs/rulers.stet), which are all the ways to give each direction a whole number so that regular polygons add up to zero. That two places are the same in the plane exactly when every ruler agrees is known algebra, which isn't checked here.
-
-- **A run does what its commands say,** whatever lists and repeats they stand in. The position, the heading, the pen and the saved states end as they do in the short model in proofs/meaning.stet. The drawing gains just the moves that were made with the pen down, in order, each at its place and with its pen or an equal one.
+- **A run does what its commands say,** whatever lists and repeats they stand in. The position, the heading, the pen and the saved states end as they do in a short model of a turtle, in proofs/meaning.stet. The drawing gains just the moves that were made with the pen down, in order, each at its place and with its pen or an equal one.
 - **Restoring brings back exactly the position, heading and pen that were saved,** and whether the pen was down. That holds across runs, inside one list, and at any depth of repeats.
 - **A turtle is called closed exactly when the moves that led it there cancel,** for every division of the circle.
 - **The polylines share out the drawing's moves, in order.** Each has moves of one pen that join end to end, and one more point than moves. It's called closed exactly when those moves cancel, and then its last point is the same as its first.
@@ -141,9 +172,12 @@ They compare places by *rulers* (proofs/rulers.stet), which are all the ways to 
 - **The bounds of a polyline or a drawing hold all of its points,** if none of those is NaN.
 - **A run fails exactly when it would go past a limit, or restore with nothing saved.** The limits are those on travel, on nesting and on `max_commands`. The same goes for `repetitions_to_close`, which starts with no travel and no saves.
 
-proofs/proved.stet states several of these as laws about the calls that a user makes.
+The proofs say nothing about a call that panics, or about how long one takes, and only the last rule covers a call that fails. They're checked for a few sample types of pen, one of which holds a float, and none of which has an `equals` of its own. proofs/proved.stet states several of the rules as laws about the calls that a user makes.
+
+They also rest on one piece of known algebra, which isn't checked here. They compare places by *rulers*, which are all the ways to give each direction a whole number so that regular polygons add up to zero. The algebra says that two places are the same in the plane exactly when every ruler agrees.
 
 ## What's only tested
+These have tests, but no proof:
 - That the float points are where the exact positions are, and are never NaN, and that bounds are no larger than they have to be.
 - That no retrace is left, and that what's kept has its order and its direction.
 - That the pen stays down over every gap where it can, and that no crossing changes which pen is on top of a whole step.
