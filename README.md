@@ -9,7 +9,7 @@ stet new stars tool empty
 cd stars
 stet add PATH/TO/THIS/FOLDER local/turtle
 ```
-Put this in src/main.stet, and run `stet run src/main.stet`. It prints the three lines below it.
+Put this in src/main.stet, and run `stet run src/main.stet`. What it prints is shown after the code.
 
 ```stet
 import local/turtle { Command, Turtle }
@@ -58,7 +58,7 @@ A turtle starts at (0, 0) and faces along the x axis, with its pen down. y grows
 | `artist.drawing.cost()` | Its number of `lines`, its `pen_changes` and its `travel` with the pen up. |
 
 ## Removing retraces
-`without_retraces` returns a new drawing in which no pen draws a step twice. A move that's partly retraced is cut down to its new parts, and what's left keeps its order and its direction.
+`without_retraces` returns a new drawing, and leaves out each step that an equal pen had already drawn. A move that's partly retraced is cut down to its new parts, and what's left keeps its order and its direction.
 
 Only whole steps count as retraced. Two moves that overlap but share no whole step, such as ones that start the square root of 2 apart on one line, both stay whole.
 
@@ -189,3 +189,37 @@ These have tests, but no proof:
 - That a program that imports the package can be released. That's tried with the examples above, and with ten types of pen.
 
 Positions are compared with polynomial arithmetic that shares no code with the package. Whole drawings are compared with a slow turtle that takes one step at a time, with and without retraces and crossings, in degrees and on other circles of up to 720 divisions, and so are repetitions, in degrees and on small circles. Huge figures far from the origin are compared with small ones at it. Arranged drawings are checked against the rules by slow searches, and the number of lines against every order of up to six moves. Overflow and indexes that aren't proved safe are checked at run time.
+
+## A map of the files
+The files at the top hold all of the package's running code, with its claims beside it. Nothing in proofs/ is ever run. Users import only turtle.stet, and the files marked \* are parts of that module.
+
+| Job | Start at | It uses |
+|-|-|-|
+| Running commands | turtle.stet | saves.stet\* keeps the saved states. |
+| Exact positions | exact.stet | packing.stet writes one as bytes, to use as a key. |
+| Keeping strokes | drawing.stet\* | |
+| Rounding them to polylines | polylines.stet\* | plane.stet has the floats and the bounds. |
+| Removing retraces | retraces.stet\* | track.stet finds a move's straight line, ink.stet records which pens drew there, and coverage.stet which steps. pens.stet finds a pen in a list. |
+| Crossing gaps | gaps.stet\* | It asks ink.stet what lies under a gap. |
+| Arranging | arranging.stet\* | batch.stet holds one pen's moves, and places.stet numbers their ends. chains.stet makes the fewest lines, and route.stet orders them, with nearest.stet and slanted.stet to find the nearest. |
+
+| In proofs/ | What it's for |
+|-|-|
+| proved.stet | It has the laws about a user's calls, so read it first. |
+| rulers.stet, meaning.stet, trail.stet, demands.stet | They define the words that the claims use: for a place, a run, a drawing and the limits. |
+| repetitions.stet, equal_turns.stet | They show when a repeated motif comes back. |
+| uniqueness.stet, weights.stet, polygons.stet, factoring.stet, primes.stet | They show that a place has only one exact position. |
+| keys.stet | It shows that different straight lines have different keys. |
+| found/ | Stet saves its slow proofs here. Commit what it writes. |
+
+The tests of x.stet are in x.tests. The others are these:
+
+| Tests | What they do |
+|-|-|
+| model.tests, arranging_rules.tests | They compare random drawings with the slow turtle, and check arranged ones by slow searches. |
+| failures.tests, memory.tests | They check how a run fails, and the memory that saves take. |
+| slow_turtle.tests, cyclotomic.tests | These are the slow turtle and its polynomials. They have to stay apart from the code that they check. |
+| helpers.tests, figures.tests | These have the shared helpers and the random figures. |
+| test/ | Its scripts run very large drawings, and release this page's examples. |
+
+After a change, run `stet prove --thorough`, and then `stet test --thorough --scripts`. NOTES.md has the rules that must always hold, and the finer ones that this page leaves out.
