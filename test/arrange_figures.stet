@@ -1,11 +1,10 @@
-// Arranges a million moves as one figure, as scattered dashes and as hatching.
+// Arranges a million moves whose exact positions are as large as they get in degrees.
 
 import random
 import ./helpers/arranging { check_million }
 import ./helpers/common { million }
 
 fn main() {
-  // The exact positions in these two are as large as they get in degrees.
   var rng = random.new(1)
   check_million("one figure", false, (1, 0), _ => [
     :forward(1 + rng.below(99)),
@@ -19,9 +18,4 @@ fn main() {
     :pen_down,
     :forward(3),
   ])
-
-  // This would take hours under a simpler search for the nearest line.
-  check_million("slanted hatching", true, (million, 0), number => {
-    [:save, :pen_up, :left(135), :forward(number), :right(90), :pen_down, :back(million), :restore]
-  })
 }

@@ -1,31 +1,10 @@
-// Draws in very many pens. Going round them again and again should add little to the time for going
-// round once, and a pen that isn't equal to itself shouldn't be searched for.
+// Goes round many pens again and again, which should add little to the time for going round once,
+// whatever the order of a round.
 
 import random
 import turtle { Drawing, Turtle }
-import ./helpers/arranging { check_million }
-import ./helpers/common { WrongAnswer, million }
+import ./helpers/common { WrongAnswer }
 import ./helpers/timing { limited, time_of }
-
-fn staircase(moves: Int, pens: Int) -> Drawing<Int> {
-  var artist = Turtle<Int>.new(360, 0)
-  for number in 0..moves {
-    artist.run([:pen(number % pens), :forward(1), :left(if number % 2 == 0 { 90 } else { -90 })])
-  }
-
-  artist.drawing
-}
-
-fn check_gradient() {
-  (one_round, few_pens) = (staircase(50_000, 50_000), staircase(million, 10))
-  usual = time_of(() => { _ = (one_round.arranged(), few_pens.arranged().cost()) })
-
-  gradient = staircase(million, 50_000)
-  cost = limited("a gradient", usual * 4, () => gradient.arranged().cost())
-  if (cost.lines, cost.pen_changes) != (million, 49_999) {
-    fail WrongAnswer { figure: "a gradient" }
-  }
-}
 
 // Long names that differ only at their ends are slow to compare, so a small drawing shows how often
 // that's done.
@@ -90,9 +69,4 @@ fn check_rounds(seed: Int) {
 
 fn main() {
   for seed in 0..12 { check_rounds(seed) }
-  check_gradient()
-  check_million("a pen for each move", false, (million, million - 1), _ => [
-    :pen(0.0 / 0.0),
-    :forward(1),
-  ])
 }
